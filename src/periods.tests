@@ -1,0 +1,36 @@
+import server/scenarios { anonymous, kill, start }
+import ./helpers { created_id, log_in, period_json, sign_up, with_server }
+
+test "only the administrator adds a period" with scenarios {
+  with_server(() => {
+    single = period_json("Single", 50)
+    expect anonymous().post("/periods", single).status() == 401
+    expect sign_up("ann").post("/periods", single).status() == 403
+
+    added = log_in("head").post("/periods", single)
+    expect added.status() == 201 and added.int_at("minutes") == 50
+  })
+}
+
+test "a period has a name, and lasts from a minute to a day" with scenarios {
+  with_server(() => {
+    head = log_in("head")
+    for minutes in [-50, 0, 1_441] {
+      expect head.post("/periods", period_json("Odd", minutes)).status() == 400
+    }
+
+    expect head.post("/periods", period_json(" ", 50)).status() == 400
+    expect head.post("/periods", period_json("Shortest", 1)).status() == 201
+    expect head.post("/periods", period_json("Longest", 1_440)).status() == 201
+  })
+}
+
+test "a period's name stays taken after a crash" with scenarios {
+  with_server(() => {
+    head = log_in("head")
+    _ = created_id(head.post("/periods", period_json("Single", 50)))
+    kill()
+    start([])
+    expect head.post("/periods", period_json("SINGLE", 45)).text_at("error") == "taken"
+  })
+}
