@@ -1,8 +1,9 @@
 // Signing up, and getting and ending a token.
 import server/http { Anyone, NoLimit, Request, Response, SignedIn }
 import server/members
+import server/saved_state { Draft }
 import server/verbs { Verbs }
-import ./state { database }
+import ./state { database, Teacher }
 
 pub fn add_routes(edit router: http.Router<Text>) {
   router.write("POST /logout", log_out)
@@ -14,9 +15,14 @@ pub fn add_routes(edit router: http.Router<Text>) {
   })
 }
 
-// server/members limits the rate of this and `log_in` itself.
+// A new teacher has no department until the administrator assigns one. server/members limits the
+// rate of this and `log_in` itself.
 fn join(_: Anyone<NoLimit>, request: Request) -> Response {
-  members.sign_up_by_name(request, database)
+  login = members.login_in(request, "name")
+  members.sign_up_and_log_in(request, login, database, (Draft { state, tx }, member) => {
+    state.teachers.insert(tx.user_id, Teacher { name: member.name })
+    member.to_member().to_response(201)
+  })
 }
 
 fn log_in(_: Anyone<NoLimit>, request: Request) -> Response {

@@ -27,3 +27,21 @@ pub fn created_id(reply: Reply) -> Text {
 pub fn period_json(name: Str, minutes: Int) -> Text {
   json.object().put("name", name).put("minutes", minutes).finish()
 }
+
+pub fn add_department(head: TestClient, name: Str) -> Text {
+  created_id(head.post("/departments", json.object().put("name", name).finish()))
+}
+
+pub fn id_of(teacher: TestClient) -> Text { teacher.get("/me").text_at("id") }
+
+pub fn set_department(by: TestClient, teacher_id: Str, department: Str) -> Reply {
+  body = json.object().put("department", department).finish()
+  by.put("/teachers/{teacher_id}/department", body)
+}
+
+// Returns a new teacher in that department.
+pub fn hire(head: TestClient, name: Str, department: Str) -> TestClient {
+  teacher = sign_up(name)
+  expect set_department(head, id_of(teacher), department).status() == 200
+  teacher
+}

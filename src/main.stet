@@ -10,12 +10,14 @@ import server/http
 import server/members
 import server/saved_state
 import ./accounts
+import ./departments
 import ./periods
 import ./state { admin_role, database }
 
 fn add_routes(edit router: http.Router<Text>) {
   accounts.add_routes(edit router)
   periods.add_routes(edit router)
+  departments.add_routes(edit router)
   router.health("/healthz", () => true)
 }
 
