@@ -5,7 +5,8 @@ import server/http { Created, Reply, Request, Response, SignedIn, Staff }
 import server/verbs { Verbs }
 import ./access
 import ./paging { Listing, Wanted }
-import ./state { database, Name, Period, PeriodMinutes, State }
+import ./state { database, Name, Period, State }
+import ./timeline { PeriodMinutes }
 
 pub fn add_routes(edit router: http.Router<Text>) {
   router.read("GET /periods", list)

@@ -2,14 +2,13 @@
 import unicode
 import server/saved_state { Tx }
 import server/store
+import ./timeline { PeriodMinutes }
 
 // The administrator's role. Everyone else has 0.
 pub const admin_role = 1
 
 pub type Name = Text
   where not unicode.trim(it).is_empty() and it.char_count() <= 100, "must have 1 to 100 characters"
-
-pub type PeriodMinutes = Int where 1 <= it <= 1_440
 
 // A kind of class period, such as a single or a double.
 pub data Period { name: Name, minutes: PeriodMinutes }
