@@ -1,10 +1,53 @@
 // Who may see and do what. Handlers don't test the caller themselves.
 import error
+import server/http
+import server/private_rows
 import server/saved_state { Tx }
-import ./state { admin_role }
+import ./state { admin_role, Plan, State }
 
 // A staff route has already refused everyone else. The rules judge a change by `tx.role`, though,
 // so this tests that too.
 pub fn check_admin(tx: Tx) {
   if tx.role < admin_role { fail error.forbidden("Only an administrator can do that.") }
+}
+
+// Who is asking. Only this module can make one, so a handler can't ask as someone else.
+pub check Viewer { pub readonly id: Text }
+
+pub fn viewer_for(caller: http.SignedIn<Text>) -> Viewer {
+  claim result.id == caller.id
+
+  Viewer { id: caller.id }
+}
+
+// Use this inside a change, so that the proofs of the rules know who it's for.
+pub fn writer_for(tx: Tx) -> Viewer {
+  claim result.id == tx.user_id
+
+  Viewer { id: tx.user_id }
+}
+
+// Anyone can sign up, so it's the assignment to a department that lets someone store anything.
+pub fn department(state: State, viewer: Viewer) -> Text {
+  state.department_of(viewer.id) else fail error.forbidden(
+    "Ask the administrator to assign you to a department.",
+    code: "no_department",
+  )
+}
+
+// A plan that the viewer may see.
+pub data Visible { id: Text, owner: Text, plan: Plan }
+
+// This is the only way for a route to look inside a plan (see main.stet).
+pub fn find_plan(state: State, viewer: Viewer, id: Str) -> Visible? {
+  claim (result is not none) == (state.plans.row(id)?.owner == viewer.id)
+
+  stored = try state.plans.get(id)
+  if stored.owner != viewer.id { return none }
+  Visible { id, owner: stored.owner, plan: try stored.read(private_rows.read_as(stored.owner)) }
+}
+
+// A hidden plan gets 404, as if it didn't exist.
+pub fn plan(state: State, viewer: Viewer, id: Str) -> Visible {
+  error.found(find_plan(state, viewer, id))
 }

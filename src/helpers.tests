@@ -45,3 +45,52 @@ pub fn hire(head: TestClient, name: Str, department: Str) -> TestClient {
   expect set_department(head, id_of(teacher), department).status() == 200
   teacher
 }
+
+// A draft or an edit may have any numbers in it, so this isn't the server's own type.
+pub data SentActivity is json.Json { title: Text, minutes: Int, notes: Text }
+
+pub fn activities(lengths: [Int]) -> List<SentActivity> {
+  lengths.map(minutes => SentActivity { title: "Task", minutes, notes: "In pairs" })
+}
+
+pub fn plan_json(title: Str, period: Str, lengths: [Int]) -> Text {
+  json.object()
+    .put("title", title)
+    .put("period", period)
+    .put("activities", activities(lengths))
+    .finish()
+}
+
+// Ann and Bo teach science, and Cy teaches history. A single is 50 minutes, and a double is 100.
+pub data School {
+  head: TestClient,
+  ann: TestClient,
+  bo: TestClient,
+  cy: TestClient,
+  science: Text,
+  history: Text,
+  single: Text,
+  double: Text,
+}
+
+pub fn open_school() -> School {
+  head = log_in("head")
+  (science, history) = (add_department(head, "Science"), add_department(head, "History"))
+  School {
+    ann: hire(head, "ann", science),
+    bo: hire(head, "bo", science),
+    cy: hire(head, "cy", history),
+    single: created_id(head.post("/periods", period_json("Single", 50))),
+    double: created_id(head.post("/periods", period_json("Double", 100))),
+    head,
+    science,
+    history,
+  }
+}
+
+pub fn with_school(scene: fn(School)) { with_server(() => scene(open_school())) }
+
+// Saves a private plan for a single period, and returns its id.
+pub fn School.write_plan(self, teacher: TestClient, title: Str) -> Text {
+  created_id(teacher.post("/plans", plan_json(title, @single, [10, 40])))
+}

@@ -8,16 +8,24 @@ import server/auth
 import server/config
 import server/http
 import server/members
+import server/private_rows
 import server/saved_state
+import ./access
 import ./accounts
 import ./departments
 import ./periods
+import ./plans
 import ./state { admin_role, database }
+
+// A route can only look inside a plan through `find_plan`, whose claims say who may. The rules read
+// plans too, but can't send anything.
+claim never uses private_rows.read_as except [access.find_plan, state.State.rules]
 
 fn add_routes(edit router: http.Router<Text>) {
   accounts.add_routes(edit router)
   periods.add_routes(edit router)
   departments.add_routes(edit router)
+  plans.add_routes(edit router)
   router.health("/healthz", () => true)
 }
 

@@ -1,15 +1,19 @@
 // Tests of the whole server. Each finds a new route by itself.
 import server/access_test { Customer }
 import server/request_search
-import server/scenarios
-import ./helpers { add_department, created_id, hire, log_in, period_json, with_server }
+import server/scenarios { anonymous }
+import server/two_worlds
+import ./helpers {
+  add_department, created_id, hire, log_in, open_school, period_json, plan_json, with_server,
+}
 
 // A customer, to these tests, is one department.
 fn set_up_customer(name: Str) -> Customer {
   head = log_in("head")
-  _ = created_id(head.post("/periods", period_json("Period of {name}", 50)))
+  period = created_id(head.post("/periods", period_json("Period of {name}", 50)))
   department = add_department(head, "Department of {name}")
   (teacher, spare) = (hire(head, name, department), log_in(name))
+  _ = created_id(teacher.post("/plans", plan_json("Plan of {name}", period, [10, 40])))
   Customer {
     people: [teacher],
     staff: [head],
@@ -20,12 +24,29 @@ fn set_up_customer(name: Str) -> Customer {
 
 test "each route keeps customers apart" with scenarios {
   set_time_limit(5m)
+
+  // Periods and the list of departments belong to the whole school.
   access_test.run(with_server, set_up_customer, [
     :shared("GET /periods"),
     :shared("GET /departments"),
+    :shared_input("POST /plans", "period"),
   ])
 }
 
 test "no sequence of requests breaks a rule" (seed: request_search.Seed) with scenarios {
   request_search.run(with_server, seed, set_up_customer)
+}
+
+// This runs in two worlds, and Ann writes her plan in only one. The others then try every route,
+// and the test fails if they're sent anything different.
+test "nobody else can tell that Ann has a private plan" with scenarios {
+  set_time_limit(5m)
+  two_worlds.run(with_server, worlds => {
+    school = open_school()
+    _ = worlds.secretly(
+      owner: school.ann,
+      outsiders: [school.bo, school.cy, school.head, anonymous()],
+      () => school.ann.post("/plans", plan_json("Cells", school.single, [50])),
+    )
+  })
 }

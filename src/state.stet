@@ -1,11 +1,14 @@
 // The stored data, and the rules that every change to it has to follow.
 import unicode
+import server/private_rows { Private }
 import server/saved_state { Tx }
 import server/store
-import ./timeline { PeriodMinutes }
+import ./timeline { PeriodMinutes, Timeline, Title }
 
 // The administrator's role. Everyone else has 0.
 pub const admin_role = 1
+
+const max_plans_per_teacher = 2_000
 
 pub type Name = Text
   where not unicode.trim(it).is_empty() and it.char_count() <= 100, "must have 1 to 100 characters"
@@ -34,22 +37,45 @@ pub DepartmentIndexes is store.Indexes<Text, Department> {
 // Everyone who signs up has one, under their account's id. An administrator doesn't.
 pub data Teacher { name: Text, department: Text? = none }
 
+// `period` is a period's id. The timeline keeps the length that it had when the lesson was saved.
+pub data Lesson { title: Title, period: Text, timeline: Timeline }
+
+pub data Plan { lesson: Lesson, revision: Int = 1 }
+
+pub data PlanIndexes { owner: store.Index<Text> }
+
+pub PlanIndexes is store.Indexes<Text, Private<Plan>> {
+  fn add_keys(edit self, _id: Text, stored: Private<Plan>) { @owner.add(stored.owner) }
+}
+
 pub type State {
   pub periods: store.Table<Text, Period, store.InMemory, PeriodIndexes> = store.Table(),
   pub departments: store.Table<Text, Department, store.InMemory, DepartmentIndexes> = store.Table(),
   pub teachers: store.Table<Text, Teacher> = store.Table(),
+  pub plans: store.Table<Text, Private<Plan>, store.InMemory, PlanIndexes> = store.Table(),
 }
 
 pub State is store.Tables
 
 pub const database = saved_state.Database<State>.new()
 
+pub fn State.department_of(self, teacher_id: Str) -> Text? { @teachers.get(teacher_id)?.department }
+
+pub fn State.fits_period(self, lesson: Lesson) -> Bool {
+  @periods.get(lesson.period)?.minutes == lesson.timeline.period_minutes
+}
+
+// Only the rules may call this, since it reads anyone's plan (see main.stet).
+fn opened(stored: Private<Plan>) -> Plan {
+  stored.read(private_rows.read_as(stored.owner)) else panic("an owner can read their own row")
+}
+
 pub State is saved_state.Stored {
   keeps_members = true
 
   fn rules(before: State, after: State, edit tx: Tx) {
     // A new table won't compile until it's listed here.
-    State { periods, departments, teachers } = after
+    State { periods, departments, teachers, plans } = after
     is_admin = tx.role >= admin_role
 
     admin_sets_periods = periods.all_changes(before.periods, (_, _, _) => is_admin)
@@ -66,5 +92,25 @@ pub State is saved_state.Stored {
     kept_admin_assigns =
       tx.keeps_rule("only an administrator sets departments and assigns teachers", admin_assigns)
     proved require kept_admin_assigns
+
+    own_plans = plans.all_old_rows(before.plans, stored => stored.owner == tx.user_id)
+      and plans.all_new_values(before.plans, stored => stored.owner, id => id == tx.user_id)
+    kept_own_plans = tx.keeps_rule("only its owner changes a plan", own_plans)
+    proved require kept_own_plans
+
+    // A Timeline's activities add up to its length, so this only has to compare that length.
+    plans_fit = plans.all_changes(before.plans, (_, _, now) => {
+      now is not some(stored) or after.fits_period(opened(stored).lesson)
+    })
+
+    kept_plans_fit = tx.keeps_rule("a plan is saved only if it fills its period", plans_fit)
+    proved require kept_plans_fit
+
+    // A request can break this one, and then gets 409 and the message.
+    tx.guard_rule(
+      "a teacher's plans are limited",
+      plans.count_by(it => it.owner, tx.user_id) <= max_plans_per_teacher,
+      message: "You have too many plans. Delete one first.",
+    )
   }
 }

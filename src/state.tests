@@ -1,5 +1,11 @@
 // These tests break each rule in `State.rules` on purpose. The routes never do, so nothing else
 // would notice if a rule were weakened.
+import ./timeline { Activity }
+
+fn plan_lasting(minutes: PeriodMinutes, period: Str = "single") -> Plan {
+  timeline = Timeline(minutes, [Activity { title: "Lab", minutes }]) catch _ { panic("it fits") }
+  Plan { lesson: Lesson { title: "Cells", period, timeline } }
+}
 
 fn school() -> State {
   var state = State {}
@@ -9,6 +15,7 @@ fn school() -> State {
     state.teachers.insert(id, Teacher { name: id, department: "science" })
   }
 
+  state.plans.insert("cells", Private("ann", plan_lasting(50)))
   state
 }
 
@@ -43,4 +50,28 @@ test "a teacher joins with no department" {
   expect is_allowed("cy", state => state.teachers.put("cy", Teacher { name: "cy" }))
   expect not is_allowed("cy", state => state.teachers.put("cy", assigned))
   expect not is_allowed("bo", state => state.teachers.put("cy", Teacher { name: "cy" }))
+}
+
+test "only its owner changes a plan" {
+  user = each("ann", "bo", "head", "")
+  revised = Plan { ..plan_lasting(50), revision: 2 }
+  id = each("cells", "new")
+  expect is_allowed(user, state => state.plans.put(id, Private("ann", revised))) == (user == "ann")
+  expect is_allowed(user, state => state.plans.remove("cells")) == (user == "ann")
+  expect not is_allowed(user, state => state.plans.put("cells", Private("bo", revised)))
+}
+
+test "a plan is saved only if it fills its period" {
+  plan = each(plan_lasting(49), plan_lasting(51), plan_lasting(50, "lunch"))
+  id = each("cells", "new")
+  expect not is_allowed("ann", state => state.plans.put(id, Private("ann", plan)))
+}
+
+test "a teacher has at most 2,000 plans" {
+  count = each(2_000, 2_001)
+  allowed = is_allowed("bo", state => {
+    for i in 0..count { state.plans.insert("{i}", Private("bo", plan_lasting(50))) }
+  })
+
+  expect allowed == (count == 2_000)
 }

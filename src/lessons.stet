@@ -1,0 +1,61 @@
+// Turns what a teacher sends into a lesson that can be saved, or says why it can't be.
+import error
+import json { Json }
+import server/http { Response }
+import ./state { Lesson, State }
+import ./timeline { Activity, Misfit, Timeline, Title }
+
+// `period` is a period's id.
+pub data Draft is Json { title: Title, period: Text, activities: List<Activity> }
+
+// Fails with a Misfit unless the activities fill the period, at the length that it has now.
+pub fn from_draft(state: State, draft: Draft) -> Lesson {
+  spec planned = draft.activities.sum(activity => activity.minutes)
+  claim if state.periods.row(draft.period) is some(period) {
+    if planned > period.minutes {
+      fails Misfit.over(by) and by == planned - period.minutes
+    } else if planned < period.minutes {
+      fails Misfit.short(by) and by == period.minutes - planned
+    } else {
+      succeeds and result.timeline.period_minutes == period.minutes
+    }
+  } else {
+    fails
+  }
+
+  claim if succeeds {
+    result.title == draft.title
+      and result.period == draft.period
+      and result.timeline.activities == draft.activities
+  }
+
+  period = state.periods.get(draft.period)
+    else fail error.new(422, "There's no such period.", code: "no_such_period")
+  timeline = Timeline(period.minutes, draft.activities)
+  Lesson { title: draft.title, period: draft.period, timeline }
+}
+
+// An error's usual fields, and the minutes as a number too.
+data Refusal is Json {
+  error: Text,
+  message: Text,
+  minutes_over: Int? = none,
+  minutes_short: Int? = none,
+}
+
+pub fn refuse(misfit: Misfit) -> Response {
+  refusal = match misfit {
+    :over(minutes) => Refusal {
+      error: "runs_over",
+      message: "The activities run {minutes.with_noun("minute", "minutes")} over the period.",
+      minutes_over: minutes,
+    }
+    :short(minutes) => Refusal {
+      error: "runs_short",
+      message: "The activities run {minutes.with_noun("minute", "minutes")} short of the period.",
+      minutes_short: minutes,
+    }
+  }
+
+  http.json(422, json.encode(refusal))
+}
