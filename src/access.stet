@@ -51,3 +51,9 @@ pub fn find_plan(state: State, viewer: Viewer, id: Str) -> Visible? {
 pub fn plan(state: State, viewer: Viewer, id: Str) -> Visible {
   error.found(find_plan(state, viewer, id))
 }
+
+pub fn own_plan(state: State, viewer: Viewer, id: Str) -> Plan {
+  claim succeeds == (state.plans.row(id)?.owner == viewer.id)
+
+  plan(state, viewer, id).plan
+}

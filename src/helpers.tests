@@ -94,3 +94,8 @@ pub fn with_school(scene: fn(School)) { with_server(() => scene(open_school())) 
 pub fn School.write_plan(self, teacher: TestClient, title: Str) -> Text {
   created_id(teacher.post("/plans", plan_json(title, @single, [10, 40])))
 }
+
+// The body of an edit that replaces a plan's activities.
+pub fn retimed(lengths: [Int]) -> Text {
+  json.object().put("activities", activities(lengths)).finish()
+}

@@ -35,6 +35,23 @@ pub fn from_draft(state: State, draft: Draft) -> Lesson {
   Lesson { title: draft.title, period: draft.period, timeline }
 }
 
+// What's left out stays as it was, and `activities` replaces the whole sequence.
+pub data Edits { title: Title? = none, period: Text? = none, activities: List<Activity>? = none }
+pub Edits is Json { null_is_none = false }
+
+// The edited lesson has to fit as a whole, whichever parts were sent.
+pub fn edited(state: State, lesson: Lesson, edits: Edits) -> Lesson {
+  if edits == Edits {} {
+    fail error.bad_request("Send a title, a period or activities.", code: "empty_edit")
+  }
+
+  from_draft(state, Draft {
+    title: edits.title else lesson.title,
+    period: edits.period else lesson.period,
+    activities: edits.activities else lesson.timeline.activities,
+  })
+}
+
 // An error's usual fields, and the minutes as a number too.
 data Refusal is Json {
   error: Text,

@@ -13,7 +13,8 @@ fn set_up_customer(name: Str) -> Customer {
   period = created_id(head.post("/periods", period_json("Period of {name}", 50)))
   department = add_department(head, "Department of {name}")
   (teacher, spare) = (hire(head, name, department), log_in(name))
-  _ = created_id(teacher.post("/plans", plan_json("Plan of {name}", period, [10, 40])))
+  plan = created_id(teacher.post("/plans", plan_json("Plan of {name}", period, [10, 40])))
+  expect teacher.patch("/plans/{plan}", plan_json("Plan of {name}", period, [50])).status() == 200
   Customer {
     people: [teacher],
     staff: [head],
@@ -30,6 +31,7 @@ test "each route keeps customers apart" with scenarios {
     :shared("GET /periods"),
     :shared("GET /departments"),
     :shared_input("POST /plans", "period"),
+    :shared_input("PATCH /plans/:id", "period"),
   ])
 }
 

@@ -2,10 +2,10 @@
 import server/http { Created, Reply, Request, Response, SignedIn }
 import server/private_rows { Private }
 import server/verbs { Verbs }
-import ./access
-import ./lessons { Draft }
+import ./access { Viewer }
+import ./lessons { Draft, Edits }
 import ./paging { Listing, Wanted }
-import ./state { database, Plan }
+import ./state { database, Plan, State }
 import ./timeline { Misfit }
 import ./views { PlanView }
 
@@ -13,6 +13,8 @@ pub fn add_routes(edit router: http.Router<Text>) {
   router.read("GET /plans", list)
   router.write("POST /plans", create)
   router.read("GET /plans/:id", show)
+  router.write("PATCH /plans/:id", edit_plan)
+  router.write("DELETE /plans/:id", delete)
 }
 
 fn list(caller: SignedIn<Text>, request: Request, wanted: Wanted) -> Listing<PlanView> {
@@ -39,5 +41,30 @@ fn create(caller: SignedIn<Text>, request: Request, draft: Draft) -> Response {
 fn show(caller: SignedIn<Text>, request: Request, id: Str) -> PlanView {
   database.read(request, state => {
     views.whole(state, access.plan(state, access.viewer_for(caller), id))
+  })
+}
+
+fn edit_plan(caller: SignedIn<Text>, request: Request, id: Str, edits: Edits) -> Response {
+  database.write(request, caller, (state, tx) => {
+    viewer = access.writer_for(tx)
+    revise(edit state, viewer, id, edits) catch Misfit(misfit) { return lessons.refuse(misfit) }
+    http.json_of(200, views.whole(state, access.plan(state, viewer, id)))
+  })
+}
+
+pub fn revise(edit state: State, viewer: Viewer, id: Str, edits: Edits) {
+  claim if fails { identical(state, old state) }
+
+  plan = access.own_plan(state, viewer, id)
+  _ = access.department(state, viewer)
+  lesson = lessons.edited(state, plan.lesson, edits)
+  state.plans.put(id, Private(viewer.id, Plan { ..plan, lesson, revision: plan.revision + 1 }))
+}
+
+fn delete(caller: SignedIn<Text>, request: Request, id: Str) -> Response {
+  database.write(request, caller, (state, tx) => {
+    _ = access.own_plan(state, access.writer_for(tx), id)
+    state.plans.remove(id)
+    http.empty(204)
   })
 }

@@ -1,6 +1,6 @@
 import json
 import server/scenarios { anonymous, power_loss, start }
-import ./helpers { period_json, plan_json, sign_up, with_school }
+import ./helpers { id_of, period_json, plan_json, retimed, sign_up, with_school }
 
 test "a plan that fills its period is saved, and outlasts a power failure" with scenarios {
   with_school(school => {
@@ -83,5 +83,68 @@ test "a plan stays as written when its period changes, and says so" with scenari
 
     expect school.head.delete("/periods/{school.single}").status() == 204
     expect school.ann.get(path).body == plan.body
+  })
+}
+
+test "an edit changes only the parts that it sends" with scenarios {
+  with_school(school => {
+    (ann, path) = (school.ann, "/plans/{school.write_plan(school.ann, "Cells")}")
+    renamed = ann.patch(path, `{"title":"Cell walls"}`)
+    expect renamed.text_at("title") == "Cell walls" and renamed.int_at("activities.size") == 2
+
+    expect ann.patch(path, retimed([5, 5, 40])).status() == 200
+    plan = ann.get(path)
+    expect plan.text_at("title") == "Cell walls" and plan.int_at("activities.size") == 3
+    expect plan.int_at("revision") == 3
+
+    expect ann.patch(path, plan_json("Cells", school.double, [60, 40])).int_at("minutes") == 100
+  })
+}
+
+test "a refused edit leaves the plan as it was" with scenarios {
+  with_school(school => {
+    (ann, path) = (school.ann, "/plans/{school.write_plan(school.ann, "Cells")}")
+    before = ann.get(path).body
+    expect ann.patch(path, plan_json("New", school.single, [53])).int_at("minutes_over") == 3
+    expect ann.patch(path, json.object().put("period", school.double).finish())
+        .int_at("minutes_short")
+      == 50
+    for body in [`{}`, `{"title":null}`, `{"owner":"bo"}`] {
+      expect ann.patch(path, body).status() == 400
+    }
+
+    expect ann.get(path).body == before
+  })
+}
+
+test "after its period changes, a plan's next edit has to fill the new length" with scenarios {
+  with_school(school => {
+    path = "/plans/{school.write_plan(school.ann, "Cells")}"
+    expect school.head.put("/periods/{school.single}", period_json("Single", 45)).status() == 200
+    expect school.ann.patch(path, `{"title":"New"}`).int_at("minutes_over") == 5
+    expect school.ann.patch(path, retimed([45])).json_at("fits_period") == "true"
+  })
+}
+
+test "only its owner edits or deletes a plan" with scenarios {
+  with_school(school => {
+    path = "/plans/{school.write_plan(school.ann, "Cells")}"
+    for other in [school.bo, school.cy, school.head] {
+      expect other.patch(path, retimed([1])).status() == 404
+      expect other.delete(path).status() == 404
+    }
+
+    expect school.ann.delete(path).status() == 204
+    expect school.ann.get(path).status() == 404
+  })
+}
+
+test "a teacher with no department can still read and delete their plans" with scenarios {
+  with_school(school => {
+    path = "/plans/{school.write_plan(school.ann, "Cells")}"
+    expect school.head.delete("/teachers/{id_of(school.ann)}/department").status() == 200
+    expect school.ann.get(path).status() == 200
+    expect school.ann.patch(path, retimed([50])).text_at("error") == "no_department"
+    expect school.ann.delete(path).status() == 204
   })
 }
