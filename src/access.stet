@@ -38,12 +38,34 @@ pub fn department(state: State, viewer: Viewer) -> Text {
 // A plan that the viewer may see.
 pub data Visible { id: Text, owner: Text, plan: Plan }
 
+pub spec fn may_see(state: State, teacher_id: Str, plan_id: Str) -> Bool {
+  owner = state.plans.row(plan_id)?.owner else return false
+  owner == teacher_id
+    or (state.shares.row((owner, plan_id)) is some(department)
+      and state.teachers.row(teacher_id)?.department == department
+      and state.teachers.row(owner)?.department == department)
+}
+
 // This is the only way for a route to look inside a plan (see main.stet).
 pub fn find_plan(state: State, viewer: Viewer, id: Str) -> Visible? {
-  claim (result is not none) == (state.plans.row(id)?.owner == viewer.id)
+  claim (result is not none) == may_see(state, viewer.id, id)
+  claim if result is some(found) { found.id == id and state.plans.row(id)?.owner == found.owner }
+
+  // Whatever else is true, a colleague's private plan stays hidden, and so does another
+  // department's.
+  claim if result is some(found) and found.owner != viewer.id {
+    state.shares.row((found.owner, id)) is not none
+      and state.teachers.row(viewer.id)?.department is some(department)
+      and state.teachers.row(found.owner)?.department == department
+  }
 
   stored = try state.plans.get(id)
-  if stored.owner != viewer.id { return none }
+  if stored.owner != viewer.id {
+    shared_with = try state.shares.get((stored.owner, id))
+    if state.department_of(viewer.id) != shared_with { return none }
+    if state.department_of(stored.owner) != shared_with { return none }
+  }
+
   Visible { id, owner: stored.owner, plan: try stored.read(private_rows.read_as(stored.owner)) }
 }
 
@@ -55,5 +77,10 @@ pub fn plan(state: State, viewer: Viewer, id: Str) -> Visible {
 pub fn own_plan(state: State, viewer: Viewer, id: Str) -> Plan {
   claim succeeds == (state.plans.row(id)?.owner == viewer.id)
 
-  plan(state, viewer, id).plan
+  visible = plan(state, viewer, id)
+  if visible.owner != viewer.id {
+    fail error.forbidden("Only its owner can change this plan.", code: "not_yours")
+  }
+
+  visible.plan
 }

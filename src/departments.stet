@@ -70,7 +70,12 @@ fn unassign(caller: Staff<Text>, request: Request, id: Str) -> Response {
 }
 
 fn move_teacher(edit state: State, id: Str, department: Text?) -> TeacherView {
-  teacher = Teacher { ..error.found(state.teachers.get(id)), department }
+  var teacher = error.found(state.teachers.get(id))
+
+  // They shared these with the department that they're leaving, and not with the next one.
+  if teacher.department != department { _ = state.shares.remove_range(:under(id)) }
+
+  teacher.department = department
   state.teachers.put(id, teacher)
   view(id, teacher)
 }

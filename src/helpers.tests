@@ -99,3 +99,9 @@ pub fn School.write_plan(self, teacher: TestClient, title: Str) -> Text {
 pub fn retimed(lengths: [Int]) -> Text {
   json.object().put("activities", activities(lengths)).finish()
 }
+
+pub fn School.share_plan(self, teacher: TestClient, title: Str) -> Text {
+  id = @write_plan(teacher, title)
+  expect teacher.put("/plans/{id}/share", "").status() == 204
+  id
+}

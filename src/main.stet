@@ -15,6 +15,7 @@ import ./accounts
 import ./departments
 import ./periods
 import ./plans
+import ./sharing
 import ./state { admin_role, database }
 
 // A route can only look inside a plan through `find_plan`, whose claims say who may. The rules read
@@ -26,6 +27,7 @@ fn add_routes(edit router: http.Router<Text>) {
   periods.add_routes(edit router)
   departments.add_routes(edit router)
   plans.add_routes(edit router)
+  sharing.add_routes(edit router)
   router.health("/healthz", () => true)
 }
 

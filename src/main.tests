@@ -15,8 +15,10 @@ fn set_up_customer(name: Str) -> Customer {
   (teacher, spare) = (hire(head, name, department), log_in(name))
   plan = created_id(teacher.post("/plans", plan_json("Plan of {name}", period, [10, 40])))
   expect teacher.patch("/plans/{plan}", plan_json("Plan of {name}", period, [50])).status() == 200
+  expect teacher.put("/plans/{plan}/share", "").status() == 204
+  colleague = hire(head, "{name}-colleague", department)
   Customer {
-    people: [teacher],
+    people: [teacher, colleague],
     staff: [head],
     staff_only: ["POST /periods", "/periods/:id", "POST /departments", "/teachers/*"],
     leavers: [(spare, spare.new_request("POST", "/logout", ""))],
@@ -49,6 +51,19 @@ test "nobody else can tell that Ann has a private plan" with scenarios {
       owner: school.ann,
       outsiders: [school.bo, school.cy, school.head, anonymous()],
       () => school.ann.post("/plans", plan_json("Cells", school.single, [50])),
+    )
+  })
+}
+
+test "no other department can tell that Ann has shared a plan" with scenarios {
+  set_time_limit(5m)
+  two_worlds.run(with_server, worlds => {
+    school = open_school()
+    plan = school.write_plan(school.ann, "Cells")
+    _ = worlds.secretly(
+      owner: school.ann,
+      outsiders: [school.cy, school.head, anonymous()],
+      () => school.ann.put("/plans/{plan}/share", ""),
     )
   })
 }

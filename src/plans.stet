@@ -63,7 +63,9 @@ pub fn revise(edit state: State, viewer: Viewer, id: Str, edits: Edits) {
 
 fn delete(caller: SignedIn<Text>, request: Request, id: Str) -> Response {
   database.write(request, caller, (state, tx) => {
-    _ = access.own_plan(state, access.writer_for(tx), id)
+    viewer = access.writer_for(tx)
+    _ = access.own_plan(state, viewer, id)
+    state.shares.remove((viewer.id, id))
     state.plans.remove(id)
     http.empty(204)
   })

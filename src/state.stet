@@ -48,11 +48,24 @@ pub PlanIndexes is store.Indexes<Text, Private<Plan>> {
   fn add_keys(edit self, _id: Text, stored: Private<Plan>) { @owner.add(stored.owner) }
 }
 
+// An owner's id and a plan's id.
+pub type ShareKey = (Text, Text)
+
+pub data ShareIndexes { department: store.Index<Text> }
+
+pub ShareIndexes is store.Indexes<ShareKey, Text> {
+  fn add_keys(edit self, _key: ShareKey, department: Text) { @department.add(department) }
+}
+
 pub type State {
   pub periods: store.Table<Text, Period, store.InMemory, PeriodIndexes> = store.Table(),
   pub departments: store.Table<Text, Department, store.InMemory, DepartmentIndexes> = store.Table(),
   pub teachers: store.Table<Text, Teacher> = store.Table(),
   pub plans: store.Table<Text, Private<Plan>, store.InMemory, PlanIndexes> = store.Table(),
+
+  // The department that each shared plan is shared with. This is apart from `plans`, so that moving
+  // a teacher can withdraw their plans without the right to change them.
+  pub shares: store.Table<ShareKey, Text, store.InMemory, ShareIndexes> = store.Table(),
 }
 
 pub State is store.Tables
@@ -75,7 +88,7 @@ pub State is saved_state.Stored {
 
   fn rules(before: State, after: State, edit tx: Tx) {
     // A new table won't compile until it's listed here.
-    State { periods, departments, teachers, plans } = after
+    State { periods, departments, teachers, plans, shares } = after
     is_admin = tx.role >= admin_role
 
     admin_sets_periods = periods.all_changes(before.periods, (_, _, _) => is_admin)
@@ -105,6 +118,28 @@ pub State is saved_state.Stored {
 
     kept_plans_fit = tx.keeps_rule("a plan is saved only if it fills its period", plans_fit)
     proved require kept_plans_fit
+
+    owner_shares = shares.all_changes(before.shares, ((owner, id), _, now) => match now {
+      some(department) => owner == tx.user_id
+        and plans.get(id)?.owner == owner
+        and after.department_of(owner) == department
+      none => owner == tx.user_id or before.department_of(owner) != after.department_of(owner)
+    })
+
+    kept_owner_shares =
+      tx.keeps_rule("only its owner shares a plan, and with their own department", owner_shares)
+    proved require kept_owner_shares
+
+    sharing_ends = teachers.all_changes(before.teachers, (id, was, now) => {
+      was?.department == now?.department or shares.count_under(id) == 0
+    })
+      and plans.all_changes(before.plans, (id, was, now) => {
+        was is not some(stored) or now is not none or not shares.has((stored.owner, id))
+      })
+
+    kept_sharing_ends =
+      tx.keeps_rule("sharing ends when the owner moves or the plan is deleted", sharing_ends)
+    proved require kept_sharing_ends
 
     // A request can break this one, and then gets 409 and the message.
     tx.guard_rule(

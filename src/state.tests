@@ -16,6 +16,8 @@ fn school() -> State {
   }
 
   state.plans.insert("cells", Private("ann", plan_lasting(50)))
+  state.plans.insert("draft", Private("ann", plan_lasting(50)))
+  state.shares.insert(("ann", "cells"), "science")
   state
 }
 
@@ -39,9 +41,9 @@ test "only an administrator sets periods" {
 
 test "only an administrator sets departments and assigns teachers" {
   user = each("head", "ann", "bo", "")
-  moved = Teacher { name: "ann", department: "history" }
-  expect is_allowed(user, state => state.teachers.put("ann", moved)) == (user == "head")
-  expect is_allowed(user, state => state.teachers.remove("ann")) == (user == "head")
+  moved = Teacher { name: "bo", department: "history" }
+  expect is_allowed(user, state => state.teachers.put("bo", moved)) == (user == "head")
+  expect is_allowed(user, state => state.teachers.remove("bo")) == (user == "head")
   expect is_allowed(user, state => state.departments.remove("history")) == (user == "head")
 }
 
@@ -52,12 +54,17 @@ test "a teacher joins with no department" {
   expect not is_allowed("bo", state => state.teachers.put("cy", Teacher { name: "cy" }))
 }
 
+fn delete_cells(edit state: State) {
+  state.plans.remove("cells")
+  state.shares.remove(("ann", "cells"))
+}
+
 test "only its owner changes a plan" {
   user = each("ann", "bo", "head", "")
   revised = Plan { ..plan_lasting(50), revision: 2 }
   id = each("cells", "new")
   expect is_allowed(user, state => state.plans.put(id, Private("ann", revised))) == (user == "ann")
-  expect is_allowed(user, state => state.plans.remove("cells")) == (user == "ann")
+  expect is_allowed(user, state => delete_cells(edit state)) == (user == "ann")
   expect not is_allowed(user, state => state.plans.put("cells", Private("bo", revised)))
 }
 
@@ -74,4 +81,22 @@ test "a teacher has at most 2,000 plans" {
   })
 
   expect allowed == (count == 2_000)
+}
+
+test "only its owner shares a plan, and with their own department" {
+  user = each("ann", "bo", "head")
+  expect is_allowed(user, state => state.shares.put(("ann", "draft"), "science")) == (user == "ann")
+  expect is_allowed(user, state => state.shares.remove(("ann", "cells"))) == (user == "ann")
+  expect not is_allowed(user, state => state.shares.put(("ann", "draft"), "history"))
+  expect not is_allowed(user, state => state.shares.put(("bo", "draft"), "science"))
+}
+
+test "sharing ends when the owner moves or the plan is deleted" {
+  moved = Teacher { name: "ann", department: "history" }
+  expect not is_allowed("head", state => state.teachers.put("ann", moved))
+  expect not is_allowed("ann", state => state.plans.remove("cells"))
+  expect is_allowed("head", state => {
+    state.teachers.put("ann", moved)
+    state.shares.remove(("ann", "cells"))
+  })
 }

@@ -14,6 +14,7 @@ pub data PlanView {
   period: Text,
   minutes: Int,
   fits_period: Bool,  // false if the period's length has since changed, or it was removed
+  shared: Bool,
   revision: Int,
   activities: List<Activity>? = none,  // Lists leave these out.
 }
@@ -29,6 +30,7 @@ pub fn summary(state: State, visible: Visible) -> PlanView {
     period: lesson.period,
     minutes: lesson.timeline.period_minutes,
     fits_period: state.fits_period(lesson),
+    shared: state.shares.has((visible.owner, visible.id)),
     revision: visible.plan.revision,
   }
 }
