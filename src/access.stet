@@ -3,7 +3,7 @@ import error
 import server/http
 import server/private_rows
 import server/saved_state { Tx }
-import ./state { admin_role, Plan, State }
+import ./state { admin_role, Loan, Plan, State }
 
 // A staff route has already refused everyone else. The rules judge a change by `tx.role`, though,
 // so this tests that too.
@@ -83,4 +83,16 @@ pub fn own_plan(state: State, viewer: Viewer, id: Str) -> Plan {
   }
 
   visible.plan
+}
+
+pub fn check_may_borrow(state: State, viewer: Viewer, id: Str) {
+  claim succeeds == (may_see(state, viewer.id, id) and state.plans.row(id)?.owner != viewer.id)
+
+  if plan(state, viewer, id).owner == viewer.id {
+    fail error.conflict("You can't borrow your own plan.", code: "already_yours")
+  }
+}
+
+pub fn loan(state: State, viewer: Viewer, id: Str) -> Loan {
+  state.loans.get((viewer.id, id)) else fail error.not_found("You haven't borrowed that plan.")
 }

@@ -105,3 +105,10 @@ pub fn School.share_plan(self, teacher: TestClient, title: Str) -> Text {
   expect teacher.put("/plans/{id}/share", "").status() == 204
   id
 }
+
+// Returns the id of a plan that Ann has shared and Bo has borrowed.
+pub fn School.lend_plan(self, title: Str) -> Text {
+  id = @share_plan(@ann, title)
+  expect @bo.put("/borrowed/{id}", "").status() == 204
+  id
+}

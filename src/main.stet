@@ -12,6 +12,7 @@ import server/private_rows
 import server/saved_state
 import ./access
 import ./accounts
+import ./borrowing
 import ./departments
 import ./periods
 import ./plans
@@ -28,6 +29,7 @@ fn add_routes(edit router: http.Router<Text>) {
   departments.add_routes(edit router)
   plans.add_routes(edit router)
   sharing.add_routes(edit router)
+  borrowing.add_routes(edit router)
   router.health("/healthz", () => true)
 }
 

@@ -17,6 +17,10 @@ fn set_up_customer(name: Str) -> Customer {
   expect teacher.patch("/plans/{plan}", plan_json("Plan of {name}", period, [50])).status() == 200
   expect teacher.put("/plans/{plan}/share", "").status() == 204
   colleague = hire(head, "{name}-colleague", department)
+  expect colleague.put("/borrowed/{plan}", "").status() == 204
+  other = created_id(colleague.post("/plans", plan_json("Other of {name}", period, [50])))
+  expect colleague.put("/plans/{other}/share", "").status() == 204
+  expect teacher.put("/borrowed/{other}", "").status() == 204
   Customer {
     people: [teacher, colleague],
     staff: [head],
@@ -64,6 +68,20 @@ test "no other department can tell that Ann has shared a plan" with scenarios {
       owner: school.ann,
       outsiders: [school.cy, school.head, anonymous()],
       () => school.ann.put("/plans/{plan}/share", ""),
+    )
+  })
+}
+
+test "a borrower can't tell that Ann has revised a plan that she withdrew" with scenarios {
+  set_time_limit(5m)
+  two_worlds.run(with_server, worlds => {
+    school = open_school()
+    plan = school.lend_plan("Cells")
+    expect school.ann.delete("/plans/{plan}/share").status() == 204
+    _ = worlds.secretly(
+      owner: school.ann,
+      outsiders: [school.bo],
+      () => school.ann.patch("/plans/{plan}", `{"title":"Exam answers"}`),
     )
   })
 }

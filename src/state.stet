@@ -9,6 +9,7 @@ import ./timeline { PeriodMinutes, Timeline, Title }
 pub const admin_role = 1
 
 const max_plans_per_teacher = 2_000
+const max_loans_per_teacher = 2_000
 
 pub type Name = Text
   where not unicode.trim(it).is_empty() and it.char_count() <= 100, "must have 1 to 100 characters"
@@ -57,6 +58,9 @@ pub ShareIndexes is store.Indexes<ShareKey, Text> {
   fn add_keys(edit self, _key: ShareKey, department: Text) { @department.add(department) }
 }
 
+// A teacher's note that they've borrowed a plan. It stays if the plan is withdrawn or deleted.
+pub data Loan {}
+
 pub type State {
   pub periods: store.Table<Text, Period, store.InMemory, PeriodIndexes> = store.Table(),
   pub departments: store.Table<Text, Department, store.InMemory, DepartmentIndexes> = store.Table(),
@@ -66,6 +70,7 @@ pub type State {
   // The department that each shared plan is shared with. This is apart from `plans`, so that moving
   // a teacher can withdraw their plans without the right to change them.
   pub shares: store.Table<ShareKey, Text, store.InMemory, ShareIndexes> = store.Table(),
+  pub loans: store.Table<(Text, Text), Loan> = store.Table(),  // by borrower and original plan
 }
 
 pub State is store.Tables
@@ -88,7 +93,7 @@ pub State is saved_state.Stored {
 
   fn rules(before: State, after: State, edit tx: Tx) {
     // A new table won't compile until it's listed here.
-    State { periods, departments, teachers, plans, shares } = after
+    State { periods, departments, teachers, plans, shares, loans } = after
     is_admin = tx.role >= admin_role
 
     admin_sets_periods = periods.all_changes(before.periods, (_, _, _) => is_admin)
@@ -141,11 +146,20 @@ pub State is saved_state.Stored {
       tx.keeps_rule("sharing ends when the owner moves or the plan is deleted", sharing_ends)
     proved require kept_sharing_ends
 
-    // A request can break this one, and then gets 409 and the message.
+    own_loans = loans.all_changes(before.loans, ((borrower, _), _, _) => borrower == tx.user_id)
+    kept_own_loans = tx.keeps_rule("only the borrower changes a loan", own_loans)
+    proved require kept_own_loans
+
+    // A request can break these, and then gets 409 and the message.
     tx.guard_rule(
       "a teacher's plans are limited",
       plans.count_by(it => it.owner, tx.user_id) <= max_plans_per_teacher,
       message: "You have too many plans. Delete one first.",
+    )
+    tx.guard_rule(
+      "a teacher's loans are limited",
+      loans.count_under(tx.user_id) <= max_loans_per_teacher,
+      message: "You have borrowed too many plans. Give one back first.",
     )
   }
 }

@@ -100,3 +100,14 @@ test "sharing ends when the owner moves or the plan is deleted" {
     state.shares.remove(("ann", "cells"))
   })
 }
+
+test "only the borrower changes a loan" {
+  user = each("ann", "bo", "head")
+  expect is_allowed(user, state => state.loans.put(("bo", "cells"), Loan {})) == (user == "bo")
+}
+
+test "a teacher has at most 2,000 loans" {
+  count = each(2_000, 2_001)
+  allowed = is_allowed("bo", state => for i in 0..count { state.loans.put(("bo", "{i}"), Loan {}) })
+  expect allowed == (count == 2_000)
+}
