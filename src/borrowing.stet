@@ -3,19 +3,23 @@ import json { Json }
 import server/http { Request, Response, SignedIn }
 import server/verbs { Verbs }
 import ./access { Viewer, Visible }
+import ./forks
+import ./lessons { Edits }
 import ./paging { Listing, Wanted }
 import ./state { database, Loan, State }
+import ./timeline { Misfit }
 import ./views { PlanView }
 
 pub fn add_routes(edit router: http.Router<Text>) {
   router.read("GET /borrowed", list)
   router.write("PUT /borrowed/:id", borrow)
   router.read("GET /borrowed/:id", show)
+  router.write("PATCH /borrowed/:id", edit_plan)
   router.write("DELETE /borrowed/:id", give_back)
 }
 
 // `withdrawn` doesn't say whether the plan is private or deleted, which only its owner may know.
-type Status = following | withdrawn
+type Status = following | forked | withdrawn
 
 data LoanView { id: Text, status: Status, plan: PlanView? }
 LoanView is Json { writes_null = true }
@@ -25,8 +29,14 @@ fn view(
   state: State,
   viewer: Viewer,
   id: Str,
+  loan: Loan,
   describe: fn(State, Visible) -> PlanView,
 ) -> LoanView {
+  if loan.fork is some(fork) {
+    own_copy = access.find_plan(state, viewer, fork) else panic("deleting a fork resets its loan")
+    return LoanView { id, status: :forked, plan: describe(state, own_copy) }
+  }
+
   match access.find_plan(state, viewer, id) {
     some(visible) => LoanView { id, status: :following, plan: describe(state, visible) }
     none => LoanView { id, status: :withdrawn, plan: none }
@@ -37,8 +47,8 @@ fn list(caller: SignedIn<Text>, request: Request, wanted: Wanted) -> Listing<Loa
   database.read(request, state => {
     viewer = access.viewer_for(caller)
     rows = state.loans.all().under(viewer.id)
-    paging.listing(rows.page(wanted.from, wanted.limit, ((_, id), _) => {
-      view(state, viewer, id, views.summary)
+    paging.listing(rows.page(wanted.from, wanted.limit, ((_, id), loan) => {
+      view(state, viewer, id, loan, views.summary)
     }))
   })
 }
@@ -56,11 +66,24 @@ fn borrow(caller: SignedIn<Text>, request: Request, id: Str) -> Response {
 fn show(caller: SignedIn<Text>, request: Request, id: Str) -> LoanView {
   database.read(request, state => {
     viewer = access.viewer_for(caller)
-    _ = access.loan(state, viewer, id)
-    view(state, viewer, id, views.whole)
+    view(state, viewer, id, access.loan(state, viewer, id), views.whole)
   })
 }
 
+fn edit_plan(caller: SignedIn<Text>, request: Request, id: Str, edits: Edits) -> Response {
+  database.write(request, caller, (state, tx) => {
+    (viewer, new_id) = (access.writer_for(tx), tx.new_id())
+    forks.edit_borrowed(edit state, viewer, id, new_id, edits) catch Misfit(misfit) {
+      return lessons.refuse(misfit)
+    }
+
+    loan = access.loan(state, viewer, id)
+    status: u16 = if loan.fork == new_id { 201 } else { 200 }
+    http.json_of(status, view(state, viewer, id, loan, views.whole))
+  })
+}
+
+// Any copy that the borrower has made stays theirs.
 fn give_back(caller: SignedIn<Text>, request: Request, id: Str) -> Response {
   database.write(request, caller, (state, tx) => {
     viewer = access.writer_for(tx)

@@ -39,8 +39,16 @@ pub fn from_draft(state: State, draft: Draft) -> Lesson {
 pub data Edits { title: Title? = none, period: Text? = none, activities: List<Activity>? = none }
 pub Edits is Json { null_is_none = false }
 
+pub spec fn has_edits(after: Lesson, before: Lesson, edits: Edits) -> Bool {
+  after.title == (edits.title else before.title)
+    and after.period == (edits.period else before.period)
+    and after.timeline.activities == (edits.activities else before.timeline.activities)
+}
+
 // The edited lesson has to fit as a whole, whichever parts were sent.
 pub fn edited(state: State, lesson: Lesson, edits: Edits) -> Lesson {
+  claim if succeeds { has_edits(result, lesson, edits) }
+
   if edits == Edits {} {
     fail error.bad_request("Send a title, a period or activities.", code: "empty_edit")
   }

@@ -4,7 +4,8 @@ import server/request_search
 import server/scenarios { anonymous }
 import server/two_worlds
 import ./helpers {
-  add_department, created_id, hire, log_in, open_school, period_json, plan_json, with_server,
+  add_department, created_id, hire, log_in, open_school, period_json, plan_json, retimed,
+  with_server,
 }
 
 // A customer, to these tests, is one department.
@@ -21,6 +22,8 @@ fn set_up_customer(name: Str) -> Customer {
   other = created_id(colleague.post("/plans", plan_json("Other of {name}", period, [50])))
   expect colleague.put("/plans/{other}/share", "").status() == 204
   expect teacher.put("/borrowed/{other}", "").status() == 204
+  expect teacher.patch("/borrowed/{other}", plan_json("Fork of {name}", period, [50])).status()
+    == 201
   Customer {
     people: [teacher, colleague],
     staff: [head],
@@ -36,6 +39,7 @@ test "each route keeps customers apart" with scenarios {
   access_test.run(with_server, set_up_customer, [
     :shared("GET /periods"),
     :shared("GET /departments"),
+    :shared_input("PATCH /borrowed/:id", "period"),
     :shared_input("POST /plans", "period"),
     :shared_input("PATCH /plans/:id", "period"),
   ])
@@ -81,7 +85,8 @@ test "a borrower can't tell that Ann has revised a plan that she withdrew" with 
     _ = worlds.secretly(
       owner: school.ann,
       outsiders: [school.bo],
-      () => school.ann.patch("/plans/{plan}", `{"title":"Exam answers"}`),
+      () => school.ann.patch("/plans/{plan}", plan_json("Exam answers", school.double, [100])),
     )
+    _ = school.bo.patch("/borrowed/{plan}", retimed([50]))
   })
 }

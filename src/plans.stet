@@ -5,7 +5,7 @@ import server/verbs { Verbs }
 import ./access { Viewer }
 import ./lessons { Draft, Edits }
 import ./paging { Listing, Wanted }
-import ./state { database, Plan, State }
+import ./state { database, Loan, Plan, State }
 import ./timeline { Misfit }
 import ./views { PlanView }
 
@@ -54,6 +54,12 @@ fn edit_plan(caller: SignedIn<Text>, request: Request, id: Str, edits: Edits) ->
 
 pub fn revise(edit state: State, viewer: Viewer, id: Str, edits: Edits) {
   claim if fails { identical(state, old state) }
+  claim if succeeds {
+    access.find_plan(old state, viewer, id) is some(before)
+      and access.find_plan(state, viewer, id) is some(after)
+      and lessons.has_edits(after.plan.lesson, before.plan.lesson, edits)
+      and after.plan.credit == before.plan.credit
+  }
 
   plan = access.own_plan(state, viewer, id)
   _ = access.department(state, viewer)
@@ -64,7 +70,13 @@ pub fn revise(edit state: State, viewer: Viewer, id: Str, edits: Edits) {
 fn delete(caller: SignedIn<Text>, request: Request, id: Str) -> Response {
   database.write(request, caller, (state, tx) => {
     viewer = access.writer_for(tx)
-    _ = access.own_plan(state, viewer, id)
+    plan = access.own_plan(state, viewer, id)
+
+    // If this is a loan's copy, the loan goes back to following the original.
+    if plan.credit is some(credit) and state.loans.get((viewer.id, credit.plan))?.fork == id {
+      state.loans.put((viewer.id, credit.plan), Loan {})
+    }
+
     state.shares.remove((viewer.id, id))
     state.plans.remove(id)
     http.empty(204)

@@ -41,7 +41,10 @@ pub data Teacher { name: Text, department: Text? = none }
 // `period` is a period's id. The timeline keeps the length that it had when the lesson was saved.
 pub data Lesson { title: Title, period: Text, timeline: Timeline }
 
-pub data Plan { lesson: Lesson, revision: Int = 1 }
+// What a fork was made from. It has none of that plan's words, which may later be made private.
+pub data Credit { plan: Text, author: Text, revision: Int }
+
+pub data Plan { lesson: Lesson, revision: Int = 1, credit: Credit? = none }
 
 pub data PlanIndexes { owner: store.Index<Text> }
 
@@ -59,7 +62,8 @@ pub ShareIndexes is store.Indexes<ShareKey, Text> {
 }
 
 // A teacher's note that they've borrowed a plan. It stays if the plan is withdrawn or deleted.
-pub data Loan {}
+// `fork` is the id of their own copy, once they've edited it.
+pub data Loan { fork: Text? = none }
 
 pub type State {
   pub periods: store.Table<Text, Period, store.InMemory, PeriodIndexes> = store.Table(),
@@ -149,6 +153,37 @@ pub State is saved_state.Stored {
     own_loans = loans.all_changes(before.loans, ((borrower, _), _, _) => borrower == tx.user_id)
     kept_own_loans = tx.keeps_rule("only the borrower changes a loan", own_loans)
     proved require kept_own_loans
+
+    credit_is_kept = plans.all_changes(before.plans, (_, was, now) => match (was, now) {
+      (some(earlier), some(later)) => opened(earlier).credit == opened(later).credit
+      _ => true
+    })
+
+    kept_credit_is_kept = tx.keeps_rule("a plan's credit never changes", credit_is_kept)
+    proved require kept_credit_is_kept
+
+    one_fork = plans.all_changes(before.plans, (id, was, now) => {
+      if was is none and now is some(stored) and opened(stored).credit is some(credit) {
+        key = (stored.owner, credit.plan)
+        before.loans.get(key) == Loan {}
+          and loans.get(key) == Loan { fork: id }
+          and before.plans.get(credit.plan)?.owner == credit.author
+      } else {
+        true
+      }
+    })
+
+    kept_one_fork = tx.keeps_rule("a loan is forked once, and credits the owner", one_fork)
+    proved require kept_one_fork
+
+    // Without this, a route could clear `fork`, and the next edit would make a second copy.
+    fork_is_remembered = loans.all_changes(before.loans, (_, was, now) => {
+      was?.fork is not some(fork) or now is none or not plans.has(fork)
+    })
+
+    kept_fork_is_remembered =
+      tx.keeps_rule("a loan remembers its fork until that's deleted", fork_is_remembered)
+    proved require kept_fork_is_remembered
 
     // A request can break these, and then gets 409 and the message.
     tx.guard_rule(

@@ -18,7 +18,16 @@ fn school() -> State {
   state.plans.insert("cells", Private("ann", plan_lasting(50)))
   state.plans.insert("draft", Private("ann", plan_lasting(50)))
   state.shares.insert(("ann", "cells"), "science")
+
+  // Bo has borrowed both of Ann's plans, and forked "draft".
+  state.loans.insert(("bo", "cells"), Loan {})
+  state.loans.insert(("bo", "draft"), Loan { fork: "fork" })
+  state.plans.insert("fork", fork_of("draft"))
   state
+}
+
+fn fork_of(plan: Str, author: Str = "ann") -> Private<Plan> {
+  Private("bo", Plan { ..plan_lasting(50), credit: Credit { plan, author, revision: 1 } })
 }
 
 // Returns whether the rules let `user` make this edit to `school()`. "head" is the administrator.
@@ -76,8 +85,8 @@ test "a plan is saved only if it fills its period" {
 
 test "a teacher has at most 2,000 plans" {
   count = each(2_000, 2_001)
-  allowed = is_allowed("bo", state => {
-    for i in 0..count { state.plans.insert("{i}", Private("bo", plan_lasting(50))) }
+  allowed = is_allowed("cy", state => {
+    for i in 0..count { state.plans.insert("{i}", Private("cy", plan_lasting(50))) }
   })
 
   expect allowed == (count == 2_000)
@@ -103,11 +112,39 @@ test "sharing ends when the owner moves or the plan is deleted" {
 
 test "only the borrower changes a loan" {
   user = each("ann", "bo", "head")
-  expect is_allowed(user, state => state.loans.put(("bo", "cells"), Loan {})) == (user == "bo")
+  expect is_allowed(user, state => state.loans.put(("bo", "new"), Loan {})) == (user == "bo")
+  expect is_allowed(user, state => state.loans.remove(("bo", "cells"))) == (user == "bo")
 }
 
 test "a teacher has at most 2,000 loans" {
   count = each(2_000, 2_001)
-  allowed = is_allowed("bo", state => for i in 0..count { state.loans.put(("bo", "{i}"), Loan {}) })
+  allowed = is_allowed("cy", state => for i in 0..count { state.loans.put(("cy", "{i}"), Loan {}) })
   expect allowed == (count == 2_000)
+}
+
+test "a plan's credit never changes" {
+  changed = each(Private("bo", plan_lasting(50)), fork_of("draft", "bo"))
+  expect not is_allowed("bo", state => state.plans.put("fork", changed))
+}
+
+fn add_fork(edit state: State, original: Str, author: Str) {
+  state.plans.insert("new", fork_of(original, author))
+  state.loans.put(("bo", original), Loan { fork: "new" })
+}
+
+test "a loan is forked once, and credits the owner" {
+  expect is_allowed("bo", state => add_fork(edit state, "cells", "ann"))
+  expect not is_allowed("bo", state => add_fork(edit state, "cells", "cy"))
+  expect not is_allowed("bo", state => add_fork(edit state, "draft", "ann"))
+  expect not is_allowed("bo", state => state.plans.insert("new", fork_of("cells")))
+}
+
+test "a loan remembers its fork until that's deleted" {
+  is_deleted = each(false, true)
+  allowed = is_allowed("bo", state => {
+    state.loans.put(("bo", "draft"), Loan {})
+    if is_deleted { state.plans.remove("fork") }
+  })
+
+  expect allowed == is_deleted
 }

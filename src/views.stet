@@ -7,6 +7,8 @@ import ./timeline { Activity }
 
 pub data Person is Json { id: Text, name: Text }
 
+pub data CreditView is Json { plan: Text, author: Person, revision: Int }
+
 pub data PlanView {
   id: Text,
   owner: Person,
@@ -16,6 +18,7 @@ pub data PlanView {
   fits_period: Bool,  // false if the period's length has since changed, or it was removed
   shared: Bool,
   revision: Int,
+  credit: CreditView?,
   activities: List<Activity>? = none,  // Lists leave these out.
 }
 
@@ -32,6 +35,11 @@ pub fn summary(state: State, visible: Visible) -> PlanView {
     fits_period: state.fits_period(lesson),
     shared: state.shares.has((visible.owner, visible.id)),
     revision: visible.plan.revision,
+    credit: visible.plan.credit.map(credit => CreditView {
+      plan: credit.plan,
+      author: person(state, credit.author),
+      revision: credit.revision,
+    }),
   }
 }
 

@@ -1,0 +1,44 @@
+// Editing a borrowed plan, which makes the borrower's own copy the first time.
+import error
+import server/private_rows { Private }
+import ./access { Viewer }
+import ./lessons { Edits }
+import ./plans
+import ./state { Credit, Loan, Plan, State }
+
+// Applies the edits to the viewer's copy of the plan `id`. If they have none yet, it's made under
+// `new_id`.
+pub fn edit_borrowed(edit state: State, viewer: Viewer, id: Str, new_id: Str, edits: Edits) {
+  claim if fails { identical(state, old state) }
+  claim if succeeds { (old state).loans.row((viewer.id, id)) is not none }
+
+  // A later edit adds no plan, and touches only the copy.
+  claim if (old state).loans.row((viewer.id, id))?.fork is some(fork) {
+    state.plans.differs_only_at((old state).plans, fork)
+      and state.plans.row(fork)?.owner == (old state).plans.row(fork)?.owner
+  }
+
+  // The first edit adds the copy, and leaves every plan that was there as it was.
+  claim if succeeds and (old state).loans.row((viewer.id, id))?.fork is none {
+    (old state).plans.row(new_id) is none
+      and state.plans.differs_only_at((old state).plans, new_id)
+      and state.loans.row((viewer.id, id))?.fork == new_id
+      and access.find_plan(old state, viewer, id) is some(original)
+      and access.find_plan(state, viewer, new_id) is some(made)
+      and made.owner == viewer.id
+      and made.plan.credit
+        == Credit { plan: id, author: original.owner, revision: original.plan.revision }
+      and lessons.has_edits(made.plan.lesson, original.plan.lesson, edits)
+  }
+
+  if access.loan(state, viewer, id).fork is some(fork) {
+    return plans.revise(edit state, viewer, fork, edits)
+  }
+
+  original = access.find_plan(state, viewer, id)
+    else fail error.conflict("That plan is no longer shared with you.", code: "withdrawn")
+  lesson = lessons.edited(state, original.plan.lesson, edits)
+  credit = Credit { plan: id, author: original.owner, revision: original.plan.revision }
+  state.plans.insert(new_id, Private(viewer.id, Plan { lesson, credit }))
+  state.loans.put((viewer.id, id), Loan { fork: new_id })
+}
