@@ -1,4 +1,6 @@
-// Signing up, and getting and ending a token.
+// Signing up, getting and ending a token, and changing a password.
+import json { Json }
+import server/account { Password }
 import server/http { Anyone, NoLimit, Request, Response, SignedIn }
 import server/members
 import server/saved_state { Draft }
@@ -12,6 +14,7 @@ pub fn add_routes(edit router: http.Router<Text>) {
   router.with(members.slow, group => {
     group.write("POST /join", join)
     group.write("POST /login", log_in)
+    group.write("POST /password", change_password)
   })
 }
 
@@ -31,4 +34,13 @@ fn log_in(_: Anyone<NoLimit>, request: Request) -> Response {
 
 fn log_out(caller: SignedIn<Text>, request: Request) -> Response {
   members.log_out(request, caller, database)
+}
+
+data NewPassword is Json { password: Password, new_password: Password }
+
+// This ends all of the caller's tokens, and the library adds a new one to the reply.
+fn change_password(caller: SignedIn<Text>, request: Request, sent: NewPassword) -> Response {
+  members.new_password(request, caller, sent.password, sent.new_password, database, (_, member) => {
+    member.to_response()
+  })
 }

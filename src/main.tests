@@ -4,7 +4,7 @@ import server/request_search
 import server/scenarios { anonymous }
 import server/two_worlds
 import ./helpers {
-  add_department, created_id, hire, log_in, open_school, period_json, plan_json, retimed,
+  School, add_department, created_id, hire, log_in, open_school, period_json, plan_json, retimed,
   with_server,
 }
 
@@ -49,6 +49,13 @@ test "no sequence of requests breaks a rule" (seed: request_search.Seed) with sc
   request_search.run(with_server, seed, set_up_customer)
 }
 
+// two_worlds can't make up this route's body, so each scene below sends one.
+fn guess_passwords(school: School) {
+  for client in [school.bo, school.cy, school.head, anonymous()] {
+    _ = client.post("/password", `{"password":"a wrong guess","new_password":"another password"}`)
+  }
+}
+
 // This runs in two worlds, and Ann writes her plan in only one. The others then try every route,
 // and the test fails if they're sent anything different.
 test "nobody else can tell that Ann has a private plan" with scenarios {
@@ -60,6 +67,7 @@ test "nobody else can tell that Ann has a private plan" with scenarios {
       outsiders: [school.bo, school.cy, school.head, anonymous()],
       () => school.ann.post("/plans", plan_json("Cells", school.single, [50])),
     )
+    guess_passwords(school)
   })
 }
 
@@ -73,6 +81,7 @@ test "no other department can tell that Ann has shared a plan" with scenarios {
       outsiders: [school.cy, school.head, anonymous()],
       () => school.ann.put("/plans/{plan}/share", ""),
     )
+    guess_passwords(school)
   })
 }
 
@@ -88,5 +97,6 @@ test "a borrower can't tell that Ann has revised a plan that she withdrew" with 
       () => school.ann.patch("/plans/{plan}", plan_json("Exam answers", school.double, [100])),
     )
     _ = school.bo.patch("/borrowed/{plan}", retimed([50]))
+    guess_passwords(school)
   })
 }
