@@ -8,8 +8,14 @@ import web
 data Login is Json { name: Text, password: Text }
 data Session is Json { token: Text }
 data Row is Json { id: Text }
+data Page is Json { items: List<Row>, next: Text? }
+data Loan is Json { plan: Row }
+data Activity is Json { title: Text, minutes: Int, notes: Text }
+data Draft is Json { title: Text, period: Text, activities: List<Activity> }
 
 const password = "a long password"
+const max_body = 65_536
+const max_plans = 2_000
 
 // Starts the server, and waits until it says that it's ready.
 fn start() -> exec.Child {
@@ -38,15 +44,77 @@ fn client(path: Url, name: Str) -> web.Client {
   api
 }
 
+// Sends a request, and panics unless it gets that status.
+fn call(api: web.Client, method: Str, path: Url, body: Str, status: u16) -> web.Response {
+  request = web.Request { method, body: :bytes("application/json", body) }
+  :response(response) = api.send(path, request) else panic("{method} got no reply")
+  if response.status != status { panic("{method} got {response.status}, and not {status}") }
+  response
+}
+
+fn hire(head: web.Client, name: Str, department: Str) -> web.Client {
+  teacher = client("/join", name)
+  assignment = json.object().put("department", department).finish()
+  _ = call(head, "PUT", "/teachers/{teacher.get_json<Row>("/me").id}/department", assignment, 200)
+  teacher
+}
+
+// A whole day of one-minute activities, whose first has notes that pad the body to `size` bytes.
+fn day_plan(period: Str, size: Int) -> Text {
+  var activities = List.filled(1_440, Activity { title: "a", minutes: 1, notes: "" })
+  unpadded = json.encode(Draft { title: "Day", period, activities })
+  activities[0].notes = "n".repeat(size - unpadded.size)
+  json.encode(Draft { title: "Day", period, activities })
+}
+
+fn count(api: web.Client, list: Str) -> Int {
+  var total = 0, from: Text = ""
+  loop {
+    page = api.get_json<Page>("/{list}?limit=200&from={from}")
+    total += page.items.size
+    from = page.next else return total
+  }
+}
+
 fn main() {
   var server = start()
   head = client("/login", "head")
-  _ = head.post_json<Row>("/periods", `{"name":"Day","minutes":1440}`)
+  period = head.post_json<Row>("/periods", `{"name":"Day","minutes":1440}`).id
+  department = head.post_json<Row>("/departments", `{"name":"Science"}`).id
+  (ann, bo) = (hire(head, "ann", department), hire(head, "bo", department))
 
-  // The session is really on the disk.
+  // Ann fills her locker with the largest plans, and Bo borrows them all.
+  _ = call(ann, "POST", "/plans", day_plan(period, max_body + 1), 413)
+  largest = day_plan(period, max_body)
+  var last: Text = ""
+  for _ in 0..max_plans {
+    last = call(ann, "POST", "/plans", largest, 201).parse_json<Row>().id
+    _ = call(ann, "PUT", "/plans/{last}/share", "", 204)
+    _ = call(bo, "PUT", "/borrowed/{last}", "", 204)
+  }
+
+  _ = call(ann, "POST", "/plans", largest, 409)
+  _ = call(ann, "PATCH", "/plans/{last}", largest, 200)
+
+  // Ann has no room for a fork of Bo's fork, and that refusal leaves nothing behind either.
+  fork = call(bo, "PATCH", "/borrowed/{last}", largest, 201).parse_json<Loan>().plan.id
+  _ = call(bo, "PUT", "/plans/{fork}/share", "", 204)
+  _ = call(ann, "PUT", "/borrowed/{fork}", "", 204)
+  _ = call(ann, "PATCH", "/borrowed/{fork}", largest, 409)
+
   _ = exec.stop(server, :kill, 0s)
   server = start()
-  _ = head.post_json<Row>("/periods", `{"name":"Single","minutes":50}`)
+  counts = [count(ann, "plans"), count(bo, "plans"), count(bo, "shared"), count(bo, "borrowed")]
+  if counts != [max_plans, 1, max_plans + 1, max_plans] {
+    panic("after a kill, there are {counts}")
+  }
+
+  if ann.get_json<Loan>("/borrowed/{fork}").plan.id != fork { panic("a refused fork was kept") }
+  if json.encode(bo.get_json<Draft>("/plans/{fork}")) != largest { panic("the fork has changed") }
+
+  // Moving Ann withdraws all of her plans at once.
+  _ = call(head, "DELETE", "/teachers/{ann.get_json<Row>("/me").id}/department", "", 200)
+  if count(bo, "shared") != 1 { panic("Ann's plans are still shared") }
 
   if exec.stop(server, :term, 10s) is not :exited(0) { panic("the server didn't stop cleanly") }
 }
