@@ -12,10 +12,16 @@ pub fn edit_borrowed(edit state: State, viewer: Viewer, id: Str, new_id: Str, ed
   claim if fails { identical(state, old state) }
   claim if succeeds { (old state).loans.row((viewer.id, id)) is not none }
 
-  // A later edit adds no plan, and touches only the copy.
+  // A later edit adds no plan, touches only the copy, and is applied to the copy's own lesson.
   claim if (old state).loans.row((viewer.id, id))?.fork is some(fork) {
     state.plans.differs_only_at((old state).plans, fork)
       and state.plans.row(fork)?.owner == (old state).plans.row(fork)?.owner
+  }
+
+  claim if succeeds and (old state).loans.row((viewer.id, id))?.fork is some(fork) {
+    access.find_plan(old state, viewer, fork) is some(before)
+      and access.find_plan(state, viewer, fork) is some(after)
+      and lessons.has_edits(after.plan.lesson, before.plan.lesson, edits)
   }
 
   // The first edit adds the copy, and leaves every plan that was there as it was.

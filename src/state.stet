@@ -81,9 +81,21 @@ pub State is store.Tables
 
 pub const database = saved_state.Database<State>.new()
 
-pub fn State.department_of(self, teacher_id: Str) -> Text? { @teachers.get(teacher_id)?.department }
+// The rules and the routes share these two, so only their claims would notice a mistake in them.
+pub fn State.department_of(self, teacher_id: Str) -> Text? {
+  claim if @teachers.row(teacher_id) is some(teacher) {
+    result == teacher.department
+  } else {
+    result is none
+  }
+
+  @teachers.get(teacher_id)?.department
+}
 
 pub fn State.fits_period(self, lesson: Lesson) -> Bool {
+  spec planned = lesson.timeline.activities.sum(activity => activity.minutes)
+  claim result == (@periods.row(lesson.period) is some(period) and planned == period.minutes)
+
   @periods.get(lesson.period)?.minutes == lesson.timeline.period_minutes
 }
 
