@@ -13,3 +13,16 @@
 5. A rejected edit changes nothing, and leaves no stray copy behind.
 6. Only an administrator sets period lengths and assigns teachers to departments.
 7. Once I'm told that something is saved, it's still there after a restart or a crash.
+
+## Other rules
+- Anyone can join, under any free name. Until the administrator assigns them to a department, they can't write, share or browse plans. So the administrator should confirm who an account belongs to before assigning it.
+- A teacher who is unassigned can still read and delete their own plans. Accounts and departments are never deleted, and there's no reset for a forgotten password.
+- An administrator isn't a teacher. One who teaches joins with a second account.
+- A teacher who moves keeps their plans and forks, which all become private. They may share them with the new department.
+- A plan whose period has changed or been removed can still be read, shared and borrowed. An edit, including a borrower's first, has to fit a period as it is now.
+- Giving a plan back keeps the fork, and borrowing it again allows a new one. Deleting a fork makes its loan follow the original again.
+- A fork credits the plan that was borrowed, even if that was itself a fork. The credit has that plan's id, author and revision, but not its title, which may since have become private.
+- An edit that sends no parts is refused, so it doesn't fork. Of two edits to the same part, the later wins.
+- Two periods, or two departments, can't have names that differ only in case.
+- Minutes are whole numbers: 1 to 1,440 for a period, and 1 to 1,000,000 for an activity. A name has up to 100 characters, a title 200, and a request 64 KiB.
+- A teacher has at most 2,000 plans, counting forks, and 2,000 borrowed plans.
