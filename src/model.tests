@@ -1,36 +1,79 @@
-// Runs generated actions on the server and on a plain model, which is written from the spec and
-// README.md and calls none of the server's code. After each, everyone has to see the same in both.
+// Runs actions on the server and on a plain model, which is written from the spec and README.md and
+// calls none of the server's code. After each, everyone has to see the same in both.
+import json { Json }
 import server/scenarios { Reply, TestClient, kill, start }
-import ./helpers { School, id_of, period_json, plan_json, retimed, set_department, with_school }
+import ./helpers {
+  School, SentActivity, created_id, id_of, period_json, set_department, with_school,
+}
 
 type Who = ann | bo | cy
-type Pick = Int where 0 <= it < 4  // one of the plans that have ever been made, newest first
+type Subject = science | history
+type Pick = Int where 0 <= it < 4  // one of the plans or periods ever made, newest first
 
 table Length | minutes: Int {
   usual      | 50
   reduced    | 45
 }
 
+// How some activities compare with the period that they're sent for.
+table Timing | excess: Int {
+  exact      | 0
+  over       | 7
+  short      | -3
+}
+
+// The parts that an edit sends.
+data Parts { has_title: Bool = false, period: Pick? = none, timing: Timing? = none }
+
 type Action =
-  | write(Who, Length)
-  | revise(Who, Pick, Length)
+  | write(Who, Pick, Timing)
+  | revise(Who, Pick, Parts)
   | delete(Who, Pick)
   | share(Who, Pick)
   | withdraw(Who, Pick)
   | borrow(Who, Pick)
-  | edit_borrowed(Who, Pick, Length)
+  | edit_borrowed(Who, Pick, Parts)
   | give_back(Who, Pick)
-  | move(Who, Bool)
-  | set_period(Length)
+  | assign(Who, Subject?)
+  | add_period(Length)
+  | set_period(Pick, Length)
+  | remove_period(Pick)
   | crash
 
 type Actions = List<Action> where it.size <= 16
 
+// What the server is sent, and what it should send back.
+data Body is Json {
+  title: Text? = none,
+  period: Text? = none,
+  activities: List<SentActivity>? = none,
+}
+
+data Person is Json { id: Text, name: Text }
+data ShownCredit is Json { plan: Text, author: Person, revision: Int }
+
+data ShownPlan is Json {
+  id: Text,
+  owner: Person,
+  title: Text,
+  period: Text,
+  minutes: Int,
+  fits_period: Bool,
+  shared: Bool,
+  revision: Int,
+  credit: ShownCredit?,
+  activities: List<SentActivity>?,
+}
+
+data ShownLoan is Json { id: Text, status: Text, plan: ShownPlan? }
+
+data ModelLesson { title: Text, period: Text, activities: List<SentActivity> }
+
 data ModelPlan {
   id: Text,
   owner: Who,
-  minutes: Int,
-  copied_from: Text? = none,
+  lesson: ModelLesson,
+  credit: ShownCredit? = none,
   revision: Int = 1,
   is_shared: Bool = false,
   is_deleted: Bool = false,
@@ -39,19 +82,38 @@ data ModelPlan {
 // These are positions in `plans`.
 data ModelLoan { borrower: Who, original: Int, own_copy: Int? = none }
 
+data ModelPeriod { id: Text, minutes: Int? }  // A period that was removed has no minutes.
+
 data Model {
+  people: List<Person>,
+  periods: List<ModelPeriod>,
+  subjects: List<Subject?> = [:science, :science, :history],
   plans: List<ModelPlan> = [],
   loans: List<ModelLoan> = [],
-  teaches_science: List<Bool> = [true, true, false],
-  period: Int = 50,
+  steps: Int = 0,  // This makes each title and activity different from all before it.
 }
 
 fn client(school: School, who: Who) -> TestClient { [school.ann, school.bo, school.cy][Int(who)] }
 
-fn Model.position(self, pick: Pick) -> Int { @plans.size - 1 - pick % @plans.size }
+fn Model.new(school: School) -> Model {
+  Model {
+    people: Who.all.map(who => Person { id: id_of(client(school, who)), name: who.name }),
+    periods: [
+      ModelPeriod { id: school.double, minutes: 100 },
+      ModelPeriod { id: school.single, minutes: 50 },
+    ],
+  }
+}
+
+fn position(pick: Pick, size: Int) -> Int { size - 1 - pick % size }
+
+fn Model.minutes_of(self, period_id: Str) -> Int? {
+  @periods.first_where(period => period.id == period_id)?.minutes
+}
 
 fn Model.sees(self, who: Who, plan: ModelPlan) -> Bool {
-  are_colleagues = @teaches_science[Int(who)] == @teaches_science[Int(plan.owner)]
+  subject = @subjects[Int(who)]
+  are_colleagues = subject is not none and subject == @subjects[Int(plan.owner)]
   not plan.is_deleted and (plan.owner == who or (plan.is_shared and are_colleagues))
 }
 
@@ -64,169 +126,318 @@ fn Model.live_copy(self, loan: ModelLoan) -> Int? {
   if @plans[at].is_deleted { none } else { at }
 }
 
-// The next two return whether the request is allowed, and test the reply against that.
+fn Model.summary(self, plan: ModelPlan) -> ShownPlan {
+  minutes = plan.lesson.activities.sum(activity => activity.minutes)
+  ShownPlan {
+    id: plan.id,
+    owner: @people[Int(plan.owner)],
+    title: plan.lesson.title,
+    period: plan.lesson.period,
+    minutes,
+    fits_period: @minutes_of(plan.lesson.period) == minutes,
+    shared: plan.is_shared,
+    revision: plan.revision,
+    credit: plan.credit,
+    activities: none,
+  }
+}
+
+fn Model.whole(self, plan: ModelPlan) -> ShownPlan {
+  ShownPlan { ..@summary(plan), activities: plan.lesson.activities }
+}
+
+fn Model.shown_loan(self, loan: ModelLoan, describe: fn(ModelPlan) -> ShownPlan) -> ShownLoan {
+  original = @plans[loan.original]
+  if @live_copy(loan) is some(own) {
+    ShownLoan { id: original.id, status: "forked", plan: describe(@plans[own]) }
+  } else if @sees(loan.borrower, original) {
+    ShownLoan { id: original.id, status: "following", plan: describe(original) }
+  } else {
+    ShownLoan { id: original.id, status: "withdrawn", plan: none }
+  }
+}
+
+// The activities are timed for the period that's sent, or else for `current_period`.
+fn Model.body(self, parts: Parts, current_period: Str) -> Body {
+  period = parts.period.map(pick => copy @periods[position(pick, @periods.size)].id)
+  length = @minutes_of(period else current_period) else 50
+  opener = 1 + @steps % 20
+  Body {
+    title: if parts.has_title { "Title {@steps}" } else { none },
+    period,
+    activities: parts.timing.map(timing => [
+      SentActivity { title: "Opener {@steps}", minutes: opener, notes: "Notes {@steps}" },
+      SentActivity { title: "Task {@steps}", minutes: length - opener + timing.excess, notes: "" },
+    ]),
+  }
+}
+
+// Returns `is_due`. If that's true, the reply has to be this refusal.
+fn refuses(reply: Reply, is_due: Bool, status: Int, code: Str) -> Bool {
+  if is_due {
+    expect reply.status() == status and reply.text_at("error") == code
+  }
+
+  is_due
+}
+
+// The next three return whether the request is allowed, and test a refusal.
 fn Model.owns(self, who: Who, at: Int, reply: Reply) -> Bool {
-  if not @sees(who, @plans[at]) {
-    expect reply.status() == 404
-    return false
+  not refuses(reply, not @sees(who, @plans[at]), 404, "not_found")
+    and not refuses(reply, @plans[at].owner != who, 403, "not_yours")
+}
+
+fn Model.is_assigned(self, who: Who, reply: Reply) -> Bool {
+  not refuses(reply, @subjects[Int(who)] is none, 403, "no_department")
+}
+
+fn Model.fits(self, lesson: ModelLesson, reply: Reply) -> Bool {
+  length = @minutes_of(lesson.period) else return not refuses(reply, true, 422, "no_such_period")
+  excess = lesson.activities.sum(activity => activity.minutes) - length
+  if refuses(reply, excess > 0, 422, "runs_over") { expect reply.int_at("minutes_over") == excess }
+  if refuses(reply, excess < 0, 422, "runs_short") {
+    expect reply.int_at("minutes_short") == -excess
   }
 
-  expect (reply.status() == 403) == (@plans[at].owner != who)
-  @plans[at].owner == who
+  excess == 0
 }
 
-fn Model.fits(self, minutes: Int, reply: Reply, success: Int) -> Bool {
-  expect reply.status() == if minutes == @period { success } else { 422 }
-  if minutes > @period { expect reply.int_at("minutes_over") == minutes - @period }
-  if minutes < @period { expect reply.int_at("minutes_short") == @period - minutes }
-  minutes == @period
+// Returns none if the edit is refused.
+fn Model.edited(self, lesson: ModelLesson, body: Body, reply: Reply) -> ModelLesson? {
+  if refuses(reply, body == Body {}, 400, "empty_edit") { return none }
+  edited = ModelLesson {
+    title: body.title else lesson.title,
+    period: body.period else lesson.period,
+    activities: body.activities else lesson.activities,
+  }
+
+  if @fits(edited, reply) { edited } else { none }
 }
 
-fn Model.revise(edit self, at: Int, minutes: Int, reply: Reply) {
-  if not @fits(minutes, reply, 200) { return }
-  @plans[at].minutes = minutes
+fn expect_shown<T: Json + Equal + Owned>(reply: Reply, status: Int, expected: T) {
+  expect reply.status() == status
+  expect json.decode_strict<T>(reply.body) == expected
+}
+
+fn Model.write(edit self, teacher: TestClient, who: Who, period: Pick, timing: Timing) -> Reply {
+  body = @body(Parts { has_title: true, period, timing }, "")
+  reply = teacher.post("/plans", json.encode(body))
+  if not @is_assigned(who, reply) { return reply }
+
+  blank = ModelLesson { title: "", period: "", activities: [] }
+  lesson = @edited(blank, body, reply) else return reply
+  plan = ModelPlan { id: created_id(reply), owner: who, lesson }
+  expect_shown(reply, 201, @whole(plan))
+  @plans.push(plan)
+  reply
+}
+
+// Returns whether the edit is accepted.
+fn Model.save_revision(edit self, who: Who, at: Int, body: Body, reply: Reply) -> Bool {
+  if not @owns(who, at, reply) or not @is_assigned(who, reply) { return false }
+  @plans[at].lesson = @edited(@plans[at].lesson, body, reply) else return false
   @plans[at].revision += 1
+  true
 }
 
-fn Model.edit_borrowed(edit self, who: Who, at: Int, minutes: Int, reply: Reply) {
-  loan = @find_loan(who, at) else {
-    expect reply.status() == 404
-    return
-  }
+fn Model.revise(edit self, teacher: TestClient, who: Who, at: Int, parts: Parts) -> Reply {
+  body = @body(parts, @plans[at].lesson.period)
+  reply = teacher.patch("/plans/{@plans[at].id}", json.encode(body))
+  if @save_revision(who, at, body, reply) { expect_shown(reply, 200, @whole(@plans[at])) }
+  reply
+}
 
-  if @live_copy(@loans[loan]) is some(own) {
-    @revise(own, minutes, reply)
-  } else if not @sees(who, @plans[at]) {
-    expect reply.status() == 409
-  } else if @fits(minutes, reply, 201) {
+fn Model.edit_borrowed(edit self, teacher: TestClient, who: Who, at: Int, parts: Parts) -> Reply {
+  (original, found) = (copy @plans[at], @find_loan(who, at))
+  own_copy = if found is some(loan) { @live_copy(@loans[loan]) } else { none }
+  body = @body(parts, @plans[own_copy else at].lesson.period)
+  reply = teacher.patch("/borrowed/{original.id}", json.encode(body))
+  _ = refuses(reply, found is none, 404, "not_found")
+  loan = found else return reply
+
+  if own_copy is some(own) {
+    if not @save_revision(who, own, body, reply) { return reply }
+  } else {
+    if refuses(reply, not @sees(who, original), 409, "withdrawn") { return reply }
+    lesson = @edited(original.lesson, body, reply) else return reply
+    author = @people[Int(original.owner)]
+    credit = ShownCredit { plan: original.id, author, revision: original.revision }
     @loans[loan].own_copy = @plans.size
-    id = reply.text_at("plan.id")
-    @plans.push(ModelPlan { id, owner: who, minutes, copied_from: @plans[at].id })
+    @plans.push(ModelPlan { id: reply.text_at("plan.id"), owner: who, lesson, credit })
   }
+
+  status = if own_copy is none { 201 } else { 200 }
+  expect_shown(reply, status, @shown_loan(@loans[loan], plan => @whole(plan)))
+  reply
 }
 
-fn Model.act(edit self, school: School, action: Action) {
+fn Model.assign(edit self, school: School, who: Who, subject: Subject?) -> Reply {
+  id = @people[Int(who)].id
+  reply = match subject {
+    some(:science) => set_department(school.head, id, school.science)
+    some(:history) => set_department(school.head, id, school.history)
+    none => school.head.delete("/teachers/{id}/department")
+  }
+
+  expect reply.status() == 200
+  if @subjects[Int(who)] != subject {
+    for edit plan in @plans {
+      if plan.owner == who { plan.is_shared = false }
+    }
+  }
+
+  @subjects[Int(who)] = subject
+  reply
+}
+
+// With no `minutes`, this removes the period.
+fn Model.change_period(edit self, head: TestClient, pick: Pick, minutes: Int?) -> Reply {
+  edit period = @periods[position(pick, @periods.size)]
+  path = "/periods/{period.id}"
+  (reply, status) = match minutes {
+    some(length) => (head.put(path, period_json(period.id, length)), 200)
+    none => (head.delete(path), 204)
+  }
+
+  if not refuses(reply, period.minutes is none, 404, "not_found") {
+    expect reply.status() == status
+    period.minutes = minutes
+  }
+
+  reply
+}
+
+// Returns the server's reply, unless the action is a crash.
+fn Model.act(edit self, school: School, action: Action) -> Reply? {
+  @steps += 1
   match action {
-    :write(who, length) => {
-      reply = client(school, who).post("/plans", plan_json("Plan", school.single, [length.minutes]))
-      if @fits(length.minutes, reply, 201) {
-        @plans.push(ModelPlan { id: reply.text_at("id"), owner: who, minutes: length.minutes })
-      }
-    }
-    :revise(who, pick, length) => {
-      at = @position(pick)
-      reply = client(school, who).patch("/plans/{@plans[at].id}", retimed([5, length.minutes - 5]))
-      if @owns(who, at, reply) { @revise(at, length.minutes, reply) }
-    }
+    :write(who, period, timing) => @write(client(school, who), who, period, timing)
+    :revise(who, pick, parts) =>
+      @revise(client(school, who), who, position(pick, @plans.size), parts)
     :delete(who, pick) => {
-      at = @position(pick)
+      at = position(pick, @plans.size)
       reply = client(school, who).delete("/plans/{@plans[at].id}")
-      if @owns(who, at, reply) { @plans[at].is_deleted = true }
+      if @owns(who, at, reply) {
+        expect reply.status() == 204
+        @plans[at].is_deleted = true
+      }
+
+      reply
     }
     :share(who, pick) | :withdraw(who, pick) => {
-      at = @position(pick)
-      method = if action is :share(_, _) { "PUT" } else { "DELETE" }
+      (at, shares) = (position(pick, @plans.size), action is :share(_, _))
+      method = if shares { "PUT" } else { "DELETE" }
       reply = client(school, who).call(method, "/plans/{@plans[at].id}/share", "")
-      if @owns(who, at, reply) { @plans[at].is_shared = method == "PUT" }
+      if @owns(who, at, reply) and (not shares or @is_assigned(who, reply)) {
+        expect reply.status() == 204
+        @plans[at].is_shared = shares
+      }
+
+      reply
     }
     :borrow(who, pick) => {
-      at = @position(pick)
-      status = client(school, who).put("/borrowed/{@plans[at].id}", "").status()
-      expect status
-        == if not @sees(who, @plans[at]) {
-          404
-        } else if @plans[at].owner == who {
-          409
-        } else {
-          204
-        }
-
-      if status == 204 and @find_loan(who, at) is none {
-        @loans.push(ModelLoan { borrower: who, original: at })
-      }
+      at = position(pick, @plans.size)
+      reply = client(school, who).put("/borrowed/{@plans[at].id}", "")
+      if refuses(reply, not @sees(who, @plans[at]), 404, "not_found") { return reply }
+      if refuses(reply, @plans[at].owner == who, 409, "already_yours") { return reply }
+      expect reply.status() == 204
+      if @find_loan(who, at) is none { @loans.push(ModelLoan { borrower: who, original: at }) }
+      reply
     }
-    :edit_borrowed(who, pick, length) => {
-      at = @position(pick)
-      reply = client(school, who).patch("/borrowed/{@plans[at].id}", retimed([length.minutes]))
-      @edit_borrowed(who, at, length.minutes, reply)
-    }
+    :edit_borrowed(who, pick, parts) =>
+      @edit_borrowed(client(school, who), who, position(pick, @plans.size), parts)
     :give_back(who, pick) => {
-      at = @position(pick)
-      status = client(school, who).delete("/borrowed/{@plans[at].id}").status()
-      expect status == if @find_loan(who, at) is none { 404 } else { 204 }
+      at = position(pick, @plans.size)
+      reply = client(school, who).delete("/borrowed/{@plans[at].id}")
+      expect reply.status() == if @find_loan(who, at) is none { 404 } else { 204 }
       @loans.retain(loan => loan.borrower != who or loan.original != at)
+      reply
     }
-    :move(who, to_science) => {
-      department = if to_science { school.science } else { school.history }
-      expect set_department(school.head, id_of(client(school, who)), department).status() == 200
-      if @teaches_science[Int(who)] != to_science {
-        for edit plan in @plans {
-          if plan.owner == who { plan.is_shared = false }
-        }
-      }
-
-      @teaches_science[Int(who)] = to_science
+    :assign(who, subject) => @assign(school, who, subject)
+    :add_period(length) => {
+      reply = school.head.post("/periods", period_json("Period {@steps}", length.minutes))
+      @periods.push(ModelPeriod { id: created_id(reply), minutes: length.minutes })
+      reply
     }
-    :set_period(length) => {
-      period = period_json("Single", length.minutes)
-      expect school.head.put("/periods/{school.single}", period).status() == 200
-      @period = length.minutes
-    }
+    :set_period(pick, length) => @change_period(school.head, pick, length.minutes)
+    :remove_period(pick) => @change_period(school.head, pick, none)
     :crash => {
       kill()
       start([])
+      none
     }
   }
+}
+
+// Reads a whole list, in pages that are small enough for it to need several.
+fn read_list<T: Json + Owned>(teacher: TestClient, path: Str) -> List<T> {
+  var items = List<T>(), from: Text = ""
+  loop {
+    page = teacher.get("{path}?limit=2&from={from}")
+    items.append(json.decode_strict<List<T>>(page.json_at("items")))
+    if page.json_at("next") == "null" { return items }
+    from = page.text_at("next")
+  }
+}
+
+// No order is promised for a list.
+fn Model.expect_listed(self, teacher: TestClient, path: Str, plans: [ModelPlan]) {
+  expect read_list<ShownPlan>(teacher, path).sorted_by(plan => plan.id[..])
+    == plans.map(plan => @summary(plan)).sorted_by(plan => plan.id[..])
 }
 
 fn Model.compare(self, teacher: TestClient, who: Who) {
   for plan in @plans {
     reply = teacher.get("/plans/{plan.id}")
-    expect reply.status() == if @sees(who, plan) { 200 } else { 404 }
-    if not @sees(who, plan) { continue }
-    expect reply.text_at("owner.name") == plan.owner.name
-    expect reply.int_at("minutes") == plan.minutes and reply.int_at("revision") == plan.revision
-    expect reply.json_at("shared") == "{plan.is_shared}"
-    expect reply.json_at("fits_period") == "{plan.minutes == @period}"
-    expect reply.body.contains("credit") == (plan.copied_from is not none)
-    if plan.copied_from is some(id) { expect reply.text_at("credit.plan") == id }
+    if not refuses(reply, not @sees(who, plan), 404, "not_found") {
+      expect_shown(reply, 200, @whole(plan))
+    }
   }
 
   visible = @plans.filter(plan => @sees(who, plan))
-  expect teacher.get("/plans").int_at("items.size") == visible.count(plan => plan.owner == who)
-  expect teacher.get("/shared").int_at("items.size") == visible.count(plan => plan.is_shared)
+  @expect_listed(teacher, "/plans", visible.filter(plan => plan.owner == who))
+  if @subjects[Int(who)] is none {
+    expect teacher.get("/shared").text_at("error") == "no_department"
+  } else {
+    @expect_listed(teacher, "/shared", visible.filter(plan => plan.is_shared))
+  }
 
   loans = @loans.filter(loan => loan.borrower == who)
-  expect teacher.get("/borrowed").int_at("items.size") == loans.size
+  expect read_list<ShownLoan>(teacher, "/borrowed").sorted_by(loan => loan.id[..])
+    == loans.map(loan => @shown_loan(loan, plan => @summary(plan))).sorted_by(loan => loan.id[..])
   for loan in loans {
     reply = teacher.get("/borrowed/{@plans[loan.original].id}")
-    plan = @plans[@live_copy(loan) else loan.original]
-    if @sees(who, plan) {
-      expect reply.text_at("plan.id") == plan.id
-    } else {
-      expect reply.json_at("plan") == "null"
-    }
+    expect_shown(reply, 200, @shown_loan(loan, plan => @whole(plan)))
   }
+}
+
+fn Model.compare_all(self, school: School) {
+  for who in Who.all { @compare(client(school, who), who) }
 }
 
 // Random actions seldom get as far as a fork, so these come first.
 const opening: List<Action> = [
-  :write(:ann, :usual),
+  :write(:ann, 0, :exact),
   :share(:ann, 0),
   :borrow(:bo, 0),
-  :edit_borrowed(:bo, 0, :usual),
+  :edit_borrowed(:bo, 0, Parts { timing: :exact }),
   :share(:bo, 0),
   :borrow(:ann, 0),
 ]
 
+fn after_opening(school: School) -> Model {
+  var model = Model(school)
+  for action in opening { _ = model.act(school, action) }
+  model
+}
+
 test "the server agrees with a plain model" (actions: Actions) with scenarios {
   set_time_limit(5m)
   with_school(school => {
-    var model = Model {}
-    for action in opening { model.act(school, action) }
+    var model = after_opening(school)
     for action in actions {
-      model.act(school, action)
-      for who in Who.all { model.compare(client(school, who), who) }
+      _ = model.act(school, action)
+      model.compare_all(school)
     }
   })
 }
