@@ -1,6 +1,7 @@
 // Runs actions on the server and on a plain model, which is written from the spec and README.md and
 // calls none of the server's code. After each, everyone has to see the same in both.
 import json { Json }
+import random
 import server/scenarios { Reply, TestClient, kill, start }
 import ./helpers {
   School, SentActivity, created_id, id_of, period_json, set_department, with_school,
@@ -440,4 +441,87 @@ test "the server agrees with a plain model" (actions: Actions) with scenarios {
       model.compare_all(school)
     }
   })
+}
+
+// Returns someone who has the right to act on the plan: a borrower, or else its owner. One time in
+// five it's anyone.
+fn Model.draw_actor(self, edit rng: random.Rng, pick: Pick, wants_borrower: Bool) -> Who {
+  at = position(pick, @plans.size)
+  anyone = Who.all[rng.below(3)]
+  if rng.below(5) == 0 { return anyone }
+  if not wants_borrower { return @plans[at].owner }
+  @loans.first_where(loan => loan.original == at)?.borrower else anyone
+}
+
+// Generated actions are mostly refused. These are weighted so that plans get shared and forked.
+fn Model.draw(self, edit rng: random.Rng) -> Action {
+  (pick, period, anyone) = (rng.below(4), rng.below(2), Who.all[rng.below(3)])
+  (owner, borrower) = (@draw_actor(edit rng, pick, false), @draw_actor(edit rng, pick, true))
+  timing = if rng.below(3) > 0 { Timing.exact } else { Timing.all[rng.below(3)] }
+  length = Length.all[rng.below(2)]
+  parts = Parts {
+    has_title: rng.below(2) == 0,
+    period: if rng.below(3) == 0 { period } else { none },
+    timing: if rng.below(3) > 0 { timing } else { none },
+  }
+
+  match rng.below(40) {
+    0..=1 => :write(anyone, period, timing)
+    2..=6 => :revise(owner, pick, parts)
+    7 => :delete(anyone, pick)
+    8 => :delete(owner, pick)
+    9..=13 => :share(owner, pick)
+    14 => :withdraw(owner, pick)
+    15..=20 => :borrow(anyone, pick)
+    21..=30 => :edit_borrowed(borrower, pick, parts)
+    31 => :give_back(borrower, pick)
+    32..=33 => :assign(anyone, :science)
+    34 => :assign(anyone, :history)
+    35 => :assign(anyone, none)
+    36 => :add_period(length)
+    37 => :set_period(period, length)
+    38 => :remove_period(period)
+    else => :crash
+  }
+}
+
+// Returns the action's name and how it ended, as in "revise 200" or "revise runs_over".
+fn ending(action: Action, reply: Reply) -> Text {
+  name = copy "{action}".cut('(').0.trim_prefix(":")
+  "{name} {if reply.status() < 400 { "{reply.status()}" } else { reply.text_at("error") }}"
+}
+
+const endings: List<(Text, Text)> = [
+  ("write", "201 no_department no_such_period runs_over runs_short"),
+  (
+    "revise",
+    "200 not_found not_yours no_department empty_edit no_such_period runs_over runs_short",
+  ),
+  ("delete", "204 not_found not_yours"),
+  ("share", "204 not_found not_yours no_department"),
+  ("withdraw", "204 not_found not_yours"),
+  ("borrow", "204 not_found already_yours"),
+  ("edit_borrowed", "201 200 not_found withdrawn no_department"),
+  ("edit_borrowed", "empty_edit no_such_period runs_over runs_short"),
+  ("give_back", "204 not_found"),
+]
+
+// A plain `stet test` gives the test above only a few inputs, but runs all of this one. It also
+// fails if its actions stop reaching any of the ways that a request can end.
+test "the server agrees with the model on every way that a request can end" with scenarios {
+  set_time_limit(5m)
+  var rng = random.new(1), reached = Set<Text>()
+  for _ in 0..20 {
+    with_school(school => {
+      var model = after_opening(school)
+      for _ in 0..50 {
+        action = model.draw(edit rng)
+        if model.act(school, action) is some(reply) { reached.add(ending(action, reply)) }
+        model.compare_all(school)
+      }
+    })
+  }
+
+  wanted = endings.flat_map(((name, ends)) => ends.words().map(end => "{name} {end}"))
+  expect wanted.filter(end => not reached.has(end)) == []
 }
