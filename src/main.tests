@@ -5,7 +5,7 @@ import server/scenarios { anonymous }
 import server/two_worlds
 import ./helpers {
   School, add_department, created_id, hire, log_in, open_school, period_json, plan_json, retimed,
-  with_server,
+  id_of, set_department, with_server,
 }
 
 // A customer, to these tests, is one department.
@@ -97,6 +97,93 @@ test "a borrower can't tell that Ann has revised a plan that she withdrew" with 
       () => school.ann.patch("/plans/{plan}", plan_json("Exam answers", school.double, [100])),
     )
     _ = school.bo.patch("/borrowed/{plan}", retimed([50]))
+    guess_passwords(school)
+  })
+}
+
+test "Ann can't tell that Bo has borrowed her plan and made a private fork" with scenarios {
+  set_time_limit(5m)
+  two_worlds.run(with_server, worlds => {
+    school = open_school()
+    plan = school.share_plan(school.ann, "Cells")
+    forked = worlds.secretly(
+      owner: school.bo,
+      outsiders: [school.ann, school.cy, school.head],
+      () => {
+        expect school.bo.put("/borrowed/{plan}", "").status() == 204
+        school.bo.patch("/borrowed/{plan}", plan_json("Bo's cells", school.single, [50]))
+      },
+    )
+
+    expect school.ann.patch("/plans/{plan}", retimed([25, 25])).status() == 200
+    for outsider in [school.ann, school.cy, school.head] {
+      for id in [plan, forked.text_at("plan.id")] {
+        _ = outsider.patch("/borrowed/{id}", retimed([1]))
+      }
+    }
+
+    guess_passwords(school)
+  })
+}
+
+test "a borrower can't tell a plan that was deleted from one that was withdrawn" with scenarios {
+  set_time_limit(5m)
+  has_fork = each(false, true)
+  two_worlds.run(with_server, worlds => {
+    school = open_school()
+    plan = school.lend_plan("Cells")
+    if has_fork {
+      expect school.bo.patch("/borrowed/{plan}", retimed([50])).status() == 201
+    }
+
+    _ = worlds.secretly_either(
+      owner: school.ann,
+      outsiders: [school.bo, school.cy],
+      () => school.ann.delete("/plans/{plan}"),
+      () => school.ann.delete("/plans/{plan}/share"),
+    )
+
+    // The minutes in a refusal would give away the hidden plan's period.
+    for outsider in [school.bo, school.cy] { _ = outsider.patch("/borrowed/{plan}", retimed([1])) }
+    guess_passwords(school)
+  })
+}
+
+test "a borrower who has left the department can't tell what Ann does there" with scenarios {
+  set_time_limit(5m)
+  is_unassigned = each(false, true)
+  two_worlds.run(with_server, worlds => {
+    school = open_school()
+    (plan, bo_id) = (school.lend_plan("Cells"), id_of(school.bo))
+    left = if is_unassigned {
+      school.head.delete("/teachers/{bo_id}/department")
+    } else {
+      set_department(school.head, bo_id, school.history)
+    }
+
+    expect left.status() == 200
+    _ = worlds.secretly(owner: school.ann, outsiders: [school.bo], () => {
+      _ = school.share_plan(school.ann, "Enzymes")
+      school.ann.patch("/plans/{plan}", plan_json("Exam answers", school.double, [100]))
+    })
+
+    _ = school.bo.patch("/borrowed/{plan}", retimed([1]))
+    guess_passwords(school)
+  })
+}
+
+test "a borrower can't tell what Ann shares once she has left the department" with scenarios {
+  set_time_limit(5m)
+  two_worlds.run(with_server, worlds => {
+    school = open_school()
+    plan = school.lend_plan("Cells")
+    expect set_department(school.head, id_of(school.ann), school.history).status() == 200
+    _ = worlds.secretly(
+      owner: school.ann,
+      outsiders: [school.bo],
+      () => school.ann.put("/plans/{plan}/share", ""),
+    )
+    _ = school.bo.patch("/borrowed/{plan}", retimed([1]))
     guess_passwords(school)
   })
 }
