@@ -2,11 +2,11 @@
 import json { Json }
 import server/http { Request, Response, SignedIn }
 import server/verbs { Verbs }
-import ./access { Viewer, Visible }
-import ./forks
+import ./locker/access { Viewer, Visible }
+import ./locker/forks
 import ./lessons { Edits }
 import ./paging { Listing, Wanted }
-import ./state { database, Loan, State }
+import ./locker/state { database, Loan, State }
 import ./timeline { Misfit }
 import ./views { PlanView }
 

@@ -3,9 +3,9 @@ import error
 import json { Json }
 import server/http { Created, Reply, Request, Response, SignedIn, Staff }
 import server/verbs { Verbs }
-import ./access
+import ./locker/access
 import ./paging { Listing, Wanted }
-import ./state { database, Department, Name, State, Teacher }
+import ./locker/state { database, Department, Name, State, Teacher }
 
 pub fn add_routes(edit router: http.Router<Text>) {
   router.read("GET /departments", list)

@@ -2,7 +2,7 @@
 import error
 import json { Json }
 import server/http { Response }
-import ./state { Lesson, State }
+import ./locker/state { Lesson, State }
 import ./timeline { Activity, Misfit, Timeline, Title }
 
 // `period` is a period's id.

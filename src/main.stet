@@ -10,14 +10,14 @@ import server/http
 import server/members
 import server/private_rows
 import server/saved_state
-import ./access
+import ./locker/access
 import ./accounts
 import ./borrowing
 import ./departments
 import ./periods
 import ./plans
 import ./sharing
-import ./state { admin_role, database }
+import ./locker/state { admin_role, database }
 
 // A route can only look inside a plan through `find_plan`, whose claims say who may. The rules read
 // plans too, but can't send anything.

@@ -2,10 +2,10 @@
 import server/http { Created, Reply, Request, Response, SignedIn }
 import server/private_rows { Private }
 import server/verbs { Verbs }
-import ./access { Viewer }
+import ./locker/access { Viewer }
 import ./lessons { Draft, Edits }
 import ./paging { Listing, Wanted }
-import ./state { database, Loan, Plan, State }
+import ./locker/state { database, Loan, Plan, State }
 import ./timeline { Misfit }
 import ./views { PlanView }
 

@@ -1,9 +1,9 @@
 // Sharing a plan with one's department, withdrawing it, and browsing what's shared.
 import server/http { Request, Response, SignedIn }
 import server/verbs { Verbs }
-import ./access
+import ./locker/access
 import ./paging { Listing, Wanted }
-import ./state { database }
+import ./locker/state { database }
 import ./views { PlanView }
 
 pub fn add_routes(edit router: http.Router<Text>) {

@@ -1,8 +1,8 @@
 // How plans are sent. These types are apart from the stored ones, so that a field that's added to a
 // row isn't sent by accident.
 import json { Json }
-import ./access { Visible }
-import ./state { State }
+import ./locker/access { Visible }
+import ./locker/state { State }
 import ./timeline { Activity }
 
 pub data Person is Json { id: Text, name: Text }

@@ -2,8 +2,8 @@
 import error
 import server/private_rows { Private }
 import ./access { Viewer }
-import ./lessons { Edits }
-import ./plans
+import ../lessons { Edits }
+import ../plans
 import ./state { Credit, Loan, Plan, State }
 
 // Applies the edits to the viewer's copy of the plan `id`. If they have none yet, it's made under

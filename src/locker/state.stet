@@ -3,7 +3,7 @@ import unicode
 import server/private_rows { Private }
 import server/saved_state { Tx }
 import server/store
-import ./timeline { PeriodMinutes, Timeline, Title }
+import ../timeline { PeriodMinutes, Timeline, Title }
 
 // The administrator's role. Everyone else has 0.
 pub const admin_role = 1

@@ -1,6 +1,6 @@
 // These tests break each rule in `State.rules` on purpose. The routes never do, so nothing else
 // would notice if a rule were weakened.
-import ./timeline { Activity }
+import ../timeline { Activity }
 
 fn plan_lasting(minutes: PeriodMinutes, period: Str = "single") -> Plan {
   timeline = Timeline(minutes, [Activity { title: "Lab", minutes }]) catch _ { panic("it fits") }

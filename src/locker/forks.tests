@@ -1,5 +1,5 @@
 import server/scenarios { Reply }
-import ./helpers { hire, period_json, plan_json, retimed, with_school }
+import ../helpers { hire, period_json, plan_json, retimed, with_school }
 
 fn fork_path(reply: Reply) -> Text {
   expect reply.status() == 201 and reply.text_at("status") == "forked"
