@@ -3,6 +3,7 @@ import json { Json }
 import server/http { Request, Response, SignedIn }
 import server/verbs { Verbs }
 import ./locker/access { Viewer, Visible }
+import ./locker/changes
 import ./locker/forks
 import ./lessons { Edits }
 import ./paging { Listing, Wanted }
@@ -46,19 +47,14 @@ fn view(
 fn list(caller: SignedIn<Text>, request: Request, wanted: Wanted) -> Listing<LoanView> {
   database.read(request, state => {
     viewer = access.viewer_for(caller)
-    rows = state.loans.all().under(viewer.id)
-    paging.listing(rows.page(wanted.from, wanted.limit, ((_, id), loan) => {
-      view(state, viewer, id, loan, views.summary)
-    }))
+    access.loans(state, viewer, wanted, (id, loan) => view(state, viewer, id, loan, views.summary))
   })
 }
 
 // The reply has no body, because it's stored for repeats, which may come after a withdrawal.
 fn borrow(caller: SignedIn<Text>, request: Request, id: Str) -> Response {
   database.write(request, caller, (state, tx) => {
-    viewer = access.writer_for(tx)
-    access.check_may_borrow(state, viewer, id)
-    if not state.loans.has((viewer.id, id)) { state.loans.insert((viewer.id, id), Loan {}) }
+    changes.borrow(edit state, access.writer_for(tx), id)
     http.empty(204)
   })
 }
@@ -83,12 +79,9 @@ fn edit_plan(caller: SignedIn<Text>, request: Request, id: Str, edits: Edits) ->
   })
 }
 
-// Any copy that the borrower has made stays theirs.
 fn give_back(caller: SignedIn<Text>, request: Request, id: Str) -> Response {
   database.write(request, caller, (state, tx) => {
-    viewer = access.writer_for(tx)
-    _ = access.loan(state, viewer, id)
-    state.loans.remove((viewer.id, id))
+    changes.give_back(edit state, access.writer_for(tx), id)
     http.empty(204)
   })
 }

@@ -4,8 +4,9 @@ import json { Json }
 import server/http { Created, Reply, Request, Response, SignedIn, Staff }
 import server/verbs { Verbs }
 import ./locker/access
+import ./locker/changes
 import ./paging { Listing, Wanted }
-import ./locker/state { database, Department, Name, State, Teacher }
+import ./locker/state { database, Department, Name, Teacher }
 
 pub fn add_routes(edit router: http.Router<Text>) {
   router.read("GET /departments", list)
@@ -58,26 +59,15 @@ fn assign(caller: Staff<Text>, request: Request, id: Str, to: Assignment) -> Res
       fail error.new(422, "There's no such department.", code: "no_such_department")
     }
 
-    http.json_of(200, move_teacher(edit state, id, to.department))
+    http.json_of(200, view(id, changes.move_teacher(edit state, id, to.department)))
   })
 }
 
 fn unassign(caller: Staff<Text>, request: Request, id: Str) -> Response {
   database.write(request, caller, (state, tx) => {
     access.check_admin(tx)
-    http.json_of(200, move_teacher(edit state, id, none))
+    http.json_of(200, view(id, changes.move_teacher(edit state, id, none)))
   })
-}
-
-fn move_teacher(edit state: State, id: Str, department: Text?) -> TeacherView {
-  var teacher = error.found(state.teachers.get(id))
-
-  // They shared these with the department that they're leaving, and not with the next one.
-  if teacher.department != department { _ = state.shares.remove_range(:under(id)) }
-
-  teacher.department = department
-  state.teachers.put(id, teacher)
-  view(id, teacher)
 }
 
 fn show_me(caller: SignedIn<Text>, request: Request) -> TeacherView {

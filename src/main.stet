@@ -1,5 +1,5 @@
-// A locker for a school's lesson plans. state.stet has the data and the rules on every change to
-// it, access.stet says who may see and do what, and the modules in `add_routes` have the routes.
+// A locker for a school's lesson plans. The folder locker/ has the data, the rules on every change
+// to it, and who may see and do what. The modules in `add_routes` have the routes.
 
 import cores
 import settings

@@ -2,6 +2,7 @@
 import server/http { Request, Response, SignedIn }
 import server/verbs { Verbs }
 import ./locker/access
+import ./locker/changes
 import ./paging { Listing, Wanted }
 import ./locker/state { database }
 import ./views { PlanView }
@@ -14,18 +15,14 @@ pub fn add_routes(edit router: http.Router<Text>) {
 
 fn share(caller: SignedIn<Text>, request: Request, id: Str) -> Response {
   database.write(request, caller, (state, tx) => {
-    viewer = access.writer_for(tx)
-    _ = access.own_plan(state, viewer, id)
-    state.shares.put((viewer.id, id), access.department(state, viewer))
+    changes.share(edit state, access.writer_for(tx), id)
     http.empty(204)
   })
 }
 
 fn withdraw(caller: SignedIn<Text>, request: Request, id: Str) -> Response {
   database.write(request, caller, (state, tx) => {
-    viewer = access.writer_for(tx)
-    _ = access.own_plan(state, viewer, id)
-    state.shares.remove((viewer.id, id))
+    changes.withdraw(edit state, access.writer_for(tx), id)
     http.empty(204)
   })
 }
@@ -33,9 +30,6 @@ fn withdraw(caller: SignedIn<Text>, request: Request, id: Str) -> Response {
 fn browse(caller: SignedIn<Text>, request: Request, wanted: Wanted) -> Listing<PlanView> {
   database.read(request, state => {
     viewer = access.viewer_for(caller)
-    rows = state.shares.all_with_key(it => it.department, access.department(state, viewer))
-    paging.listing(rows.page(wanted.from, wanted.limit, ((_, id), _) => {
-      views.summary(state, try access.find_plan(state, viewer, id))
-    }))
+    access.shared_plans(state, viewer, wanted, plan => views.summary(state, plan))
   })
 }

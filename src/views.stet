@@ -33,7 +33,7 @@ pub fn summary(state: State, visible: Visible) -> PlanView {
     period: lesson.period,
     minutes: lesson.timeline.period_minutes,
     fits_period: state.fits_period(lesson),
-    shared: state.shares.has((visible.owner, visible.id)),
+    shared: visible.is_shared,
     revision: visible.plan.revision,
     credit: visible.plan.credit.map(credit => CreditView {
       plan: credit.plan,

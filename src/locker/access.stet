@@ -3,6 +3,7 @@ import error
 import server/http
 import server/private_rows
 import server/saved_state { Tx }
+import ../paging { Listing, Wanted }
 import ./state { admin_role, Loan, Plan, State }
 
 // A staff route has already refused everyone else. The rules judge a change by `tx.role`, though,
@@ -36,7 +37,7 @@ pub fn department(state: State, viewer: Viewer) -> Text {
 }
 
 // A plan that the viewer may see.
-pub data Visible { id: Text, owner: Text, plan: Plan }
+pub data Visible { id: Text, owner: Text, plan: Plan, is_shared: Bool }
 
 pub spec fn may_see(state: State, teacher_id: Str, plan_id: Str) -> Bool {
   owner = state.plans.row(plan_id)?.owner else return false
@@ -66,7 +67,12 @@ pub fn find_plan(state: State, viewer: Viewer, id: Str) -> Visible? {
     if state.department_of(stored.owner) != shared_with { return none }
   }
 
-  Visible { id, owner: stored.owner, plan: try stored.read(private_rows.read_as(stored.owner)) }
+  Visible {
+    id,
+    owner: stored.owner,
+    plan: try stored.read(private_rows.read_as(stored.owner)),
+    is_shared: state.shares.has((stored.owner, id)),
+  }
 }
 
 // A hidden plan gets 404, as if it didn't exist.
@@ -74,7 +80,7 @@ pub fn plan(state: State, viewer: Viewer, id: Str) -> Visible {
   error.found(find_plan(state, viewer, id))
 }
 
-pub fn own_plan(state: State, viewer: Viewer, id: Str) -> Plan {
+internal fn own_plan(state: State, viewer: Viewer, id: Str) -> Plan {
   claim succeeds == (state.plans.row(id)?.owner == viewer.id)
 
   visible = plan(state, viewer, id)
@@ -85,7 +91,7 @@ pub fn own_plan(state: State, viewer: Viewer, id: Str) -> Plan {
   visible.plan
 }
 
-pub fn check_may_borrow(state: State, viewer: Viewer, id: Str) {
+internal fn check_may_borrow(state: State, viewer: Viewer, id: Str) {
   claim succeeds == (may_see(state, viewer.id, id) and state.plans.row(id)?.owner != viewer.id)
 
   if plan(state, viewer, id).owner == viewer.id {
@@ -95,4 +101,41 @@ pub fn check_may_borrow(state: State, viewer: Viewer, id: Str) {
 
 pub fn loan(state: State, viewer: Viewer, id: Str) -> Loan {
   state.loans.get((viewer.id, id)) else fail error.not_found("You haven't borrowed that plan.")
+}
+
+// Each list looks its rows up as the viewer, so a walk that's too wide can't show anything more.
+pub fn own_plans<T: Owned>(
+  state: State,
+  viewer: Viewer,
+  wanted: Wanted,
+  describe: fn(Visible) -> T,
+) -> Listing<T> {
+  rows = state.plans.all_with_key(it => it.owner, viewer.id)
+  paging.listing(rows.page(wanted.from, wanted.limit, (id, _) => {
+    describe(try find_plan(state, viewer, id))
+  }))
+}
+
+pub fn shared_plans<T: Owned>(
+  state: State,
+  viewer: Viewer,
+  wanted: Wanted,
+  describe: fn(Visible) -> T,
+) -> Listing<T> {
+  rows = state.shares.all_with_key(it => it.department, department(state, viewer))
+  paging.listing(rows.page(wanted.from, wanted.limit, ((_, id), _) => {
+    describe(try find_plan(state, viewer, id))
+  }))
+}
+
+pub fn loans<T: Owned>(
+  state: State,
+  viewer: Viewer,
+  wanted: Wanted,
+  describe: fn(Str, Loan) -> T,
+) -> Listing<T> {
+  rows = state.loans.all().under(viewer.id)
+  paging.listing(rows.page(wanted.from, wanted.limit, ((_, id), _) => {
+    describe(id, try state.loans.get((viewer.id, id)))
+  }))
 }

@@ -3,7 +3,7 @@ import error
 import server/private_rows { Private }
 import ./access { Viewer }
 import ../lessons { Edits }
-import ../plans
+import ./changes
 import ./state { Credit, Loan, Plan, State }
 
 // Applies the edits to the viewer's copy of the plan `id`. If they have none yet, it's made under
@@ -38,7 +38,7 @@ pub fn edit_borrowed(edit state: State, viewer: Viewer, id: Str, new_id: Str, ed
   }
 
   if access.loan(state, viewer, id).fork is some(fork) {
-    return plans.revise(edit state, viewer, fork, edits)
+    return changes.revise(edit state, viewer, fork, edits)
   }
 
   original = access.find_plan(state, viewer, id)

@@ -69,12 +69,14 @@ pub type State {
   pub periods: store.Table<Text, Period, store.InMemory, PeriodIndexes> = store.Table(),
   pub departments: store.Table<Text, Department, store.InMemory, DepartmentIndexes> = store.Table(),
   pub teachers: store.Table<Text, Teacher> = store.Table(),
-  pub plans: store.Table<Text, Private<Plan>, store.InMemory, PlanIndexes> = store.Table(),
+
+  // Code outside this folder reaches these three only through functions that take a Viewer.
+  internal plans: store.Table<Text, Private<Plan>, store.InMemory, PlanIndexes> = store.Table(),
 
   // The department that each shared plan is shared with. This is apart from `plans`, so that moving
   // a teacher can withdraw their plans without the right to change them.
-  pub shares: store.Table<ShareKey, Text, store.InMemory, ShareIndexes> = store.Table(),
-  pub loans: store.Table<(Text, Text), Loan> = store.Table(),  // by borrower and original plan
+  internal shares: store.Table<ShareKey, Text, store.InMemory, ShareIndexes> = store.Table(),
+  internal loans: store.Table<(Text, Text), Loan> = store.Table(),  // by borrower and original plan
 }
 
 pub State is store.Tables

@@ -1,0 +1,72 @@
+// Every change to a plan, a share or a loan, but for a borrower's edit, which is in forks.stet.
+import error
+import server/private_rows { Private }
+import ./access { Viewer }
+import ./state { Loan, Plan, State, Teacher }
+import ../lessons { Draft, Edits }
+
+pub fn add_plan(edit state: State, viewer: Viewer, id: Str, draft: Draft) {
+  _ = access.department(state, viewer)
+  lesson = lessons.from_draft(state, draft)
+  state.plans.insert(id, Private(viewer.id, Plan { lesson }))
+}
+
+pub fn revise(edit state: State, viewer: Viewer, id: Str, edits: Edits) {
+  claim if fails { identical(state, old state) }
+  claim if succeeds {
+    access.find_plan(old state, viewer, id) is some(before)
+      and access.find_plan(state, viewer, id) is some(after)
+      and lessons.has_edits(after.plan.lesson, before.plan.lesson, edits)
+      and after.plan.credit == before.plan.credit
+  }
+
+  plan = access.own_plan(state, viewer, id)
+  _ = access.department(state, viewer)
+  lesson = lessons.edited(state, plan.lesson, edits)
+  state.plans.put(id, Private(viewer.id, Plan { ..plan, lesson, revision: plan.revision + 1 }))
+}
+
+pub fn delete_plan(edit state: State, viewer: Viewer, id: Str) {
+  plan = access.own_plan(state, viewer, id)
+
+  // If this is a loan's copy, the loan goes back to following the original.
+  if plan.credit is some(credit) and state.loans.get((viewer.id, credit.plan))?.fork == id {
+    state.loans.put((viewer.id, credit.plan), Loan {})
+  }
+
+  state.shares.remove((viewer.id, id))
+  state.plans.remove(id)
+}
+
+pub fn share(edit state: State, viewer: Viewer, id: Str) {
+  _ = access.own_plan(state, viewer, id)
+  state.shares.put((viewer.id, id), access.department(state, viewer))
+}
+
+pub fn withdraw(edit state: State, viewer: Viewer, id: Str) {
+  _ = access.own_plan(state, viewer, id)
+  state.shares.remove((viewer.id, id))
+}
+
+pub fn borrow(edit state: State, viewer: Viewer, id: Str) {
+  access.check_may_borrow(state, viewer, id)
+  if not state.loans.has((viewer.id, id)) { state.loans.insert((viewer.id, id), Loan {}) }
+}
+
+// Any copy that the borrower has made stays theirs.
+pub fn give_back(edit state: State, viewer: Viewer, id: Str) {
+  _ = access.loan(state, viewer, id)
+  state.loans.remove((viewer.id, id))
+}
+
+// Returns the teacher's new record.
+pub fn move_teacher(edit state: State, id: Str, department: Text?) -> Teacher {
+  var teacher = error.found(state.teachers.get(id))
+
+  // They shared these with the department that they're leaving, and not with the next one.
+  if teacher.department != department { _ = state.shares.remove_range(:under(id)) }
+
+  teacher.department = department
+  state.teachers.put(id, teacher)
+  teacher
+}
