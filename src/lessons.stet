@@ -8,6 +8,13 @@ import ./timeline { Activity, Misfit, Timeline, Title }
 // `period` is a period's id.
 pub data Draft is Json { title: Title, period: Text, activities: List<Activity> }
 
+// By how many minutes the activities run over the period, or if it's negative, short of it. It's
+// none if there's no such period.
+pub spec fn excess_of(state: State, period_id: Str, activities: [Activity]) -> Int? {
+  period = state.periods.row(period_id) else return none
+  activities.sum(activity => activity.minutes) - period.minutes
+}
+
 // Fails with a Misfit unless the activities fill the period, at the length that it has now.
 pub fn from_draft(state: State, draft: Draft) -> Lesson {
   spec planned = draft.activities.sum(activity => activity.minutes)
@@ -45,8 +52,24 @@ pub spec fn has_edits(after: Lesson, before: Lesson, edits: Edits) -> Bool {
     and after.timeline.activities == (edits.activities else before.timeline.activities)
 }
 
+// The excess of the lesson as it would be after the edits, or none if they send nothing.
+pub spec fn excess_after(state: State, lesson: Lesson, edits: Edits) -> Int? {
+  if edits.title is none and edits.period is none and edits.activities is none { return none }
+  excess_of(
+    state,
+    edits.period else lesson.period,
+    edits.activities else lesson.timeline.activities,
+  )
+}
+
 // The edited lesson has to fit as a whole, whichever parts were sent.
 pub fn edited(state: State, lesson: Lesson, edits: Edits) -> Lesson {
+  spec excess = excess_after(state, lesson, edits)
+  claim succeeds == (excess == 0)
+  claim if excess is some(minutes) and minutes != 0 {
+    fails Misfit(misfit) and misfit.reports(minutes)
+  }
+
   claim if succeeds { has_edits(result, lesson, edits) }
 
   if edits == Edits {} {

@@ -24,6 +24,14 @@ pub Timeline is store.Row, Equal
 // By how many minutes some activities miss the end of their period.
 pub type Misfit = over(Int) | short(Int)
 
+// `excess` is the activities' total less the period's length, so it's negative if they're short.
+pub spec fn Misfit.reports(self, excess: Int) -> Bool {
+  match self {
+    :over(minutes) => excess > 0 and minutes == excess
+    :short(minutes) => excess < 0 and minutes == -excess
+  }
+}
+
 pub fn Timeline.new(period_minutes: PeriodMinutes, activities: [Activity]) -> Timeline {
   spec planned = activities.sum(activity => activity.minutes)
   claim succeeds == (planned == period_minutes)

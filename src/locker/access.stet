@@ -50,7 +50,12 @@ pub spec fn may_see(state: State, teacher_id: Str, plan_id: Str) -> Bool {
 // This is the only way for a route to look inside a plan (see main.stet).
 pub fn find_plan(state: State, viewer: Viewer, id: Str) -> Visible? {
   claim (result is not none) == may_see(state, viewer.id, id)
-  claim if result is some(found) { found.id == id and state.plans.row(id)?.owner == found.owner }
+  claim if result is some(found) {
+    found.id == id
+      and state.plans.row(id)?.owner == found.owner
+      and state.plan_at(id) == found.plan
+      and found.is_shared == (state.shares.row((found.owner, id)) is not none)
+  }
 
   // Whatever else is true, a colleague's private plan stays hidden, and so does another
   // department's.

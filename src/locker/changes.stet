@@ -4,14 +4,41 @@ import server/private_rows { Private }
 import ./access { Viewer }
 import ./state { Loan, Plan, State, Teacher }
 import ../lessons { Draft, Edits }
+import ../timeline { Misfit }
+
+// The excess that a teacher's draft is judged by, or none if it's refused for another reason.
+pub spec fn draft_excess(state: State, teacher_id: Str, draft: Draft) -> Int? {
+  if state.teachers.row(teacher_id)?.department is none { return none }
+  lessons.excess_of(state, draft.period, draft.activities)
+}
 
 pub fn add_plan(edit state: State, viewer: Viewer, id: Str, draft: Draft) {
+  spec excess = draft_excess(old state, viewer.id, draft)
+  claim succeeds == (excess == 0)
+  claim if excess is some(minutes) and minutes != 0 {
+    fails Misfit(misfit) and misfit.reports(minutes)
+  }
+
   _ = access.department(state, viewer)
   lesson = lessons.from_draft(state, draft)
   state.plans.insert(id, Private(viewer.id, Plan { lesson }))
 }
 
+// The same, for an edit of one's own plan.
+pub spec fn revision_excess(state: State, teacher_id: Str, id: Str, edits: Edits) -> Int? {
+  if state.plans.row(id)?.owner != teacher_id { return none }
+  if state.teachers.row(teacher_id)?.department is none { return none }
+  plan = state.plan_at(id) else return none
+  lessons.excess_after(state, plan.lesson, edits)
+}
+
 pub fn revise(edit state: State, viewer: Viewer, id: Str, edits: Edits) {
+  spec excess = revision_excess(old state, viewer.id, id, edits)
+  claim succeeds == (excess == 0)
+  claim if excess is some(minutes) and minutes != 0 {
+    fails Misfit(misfit) and misfit.reports(minutes)
+  }
+
   claim if fails { identical(state, old state) }
   claim if succeeds {
     access.find_plan(old state, viewer, id) is some(before)

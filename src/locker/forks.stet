@@ -3,12 +3,33 @@ import error
 import server/private_rows { Private }
 import ./access { Viewer }
 import ../lessons { Edits }
+import ../timeline { Misfit }
 import ./changes
 import ./state { Credit, Loan, Plan, State }
+
+// The excess that a borrower's edit is judged by, or none if it's refused for another reason. A
+// first edit starts from the original, which has to be shared with them, and later ones from their
+// copy.
+pub spec fn edit_excess(state: State, teacher_id: Str, id: Str, edits: Edits) -> Int? {
+  loan = state.loans.row((teacher_id, id)) else return none
+  if loan.fork is some(fork) {
+    return changes.revision_excess(state, teacher_id, fork, edits)
+  }
+
+  if not access.may_see(state, teacher_id, id) { return none }
+  original = state.plan_at(id) else return none
+  lessons.excess_after(state, original.lesson, edits)
+}
 
 // Applies the edits to the viewer's copy of the plan `id`. If they have none yet, it's made under
 // `new_id`.
 pub fn edit_borrowed(edit state: State, viewer: Viewer, id: Str, new_id: Str, edits: Edits) {
+  spec excess = edit_excess(old state, viewer.id, id, edits)
+  claim succeeds == (excess == 0)
+  claim if excess is some(minutes) and minutes != 0 {
+    fails Misfit(misfit) and misfit.reports(minutes)
+  }
+
   claim if fails { identical(state, old state) }
   claim if succeeds { (old state).loans.row((viewer.id, id)) is not none }
 

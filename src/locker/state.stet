@@ -101,6 +101,12 @@ pub fn State.fits_period(self, lesson: Lesson) -> Bool {
   @periods.get(lesson.period)?.minutes == lesson.timeline.period_minutes
 }
 
+// For claims, which may look at anyone's plan.
+pub spec fn State.plan_at(self, id: Str) -> Plan? {
+  stored = @plans.row(id) else return none
+  stored.read(private_rows.read_as(stored.owner))
+}
+
 // Only the rules may call this, since it reads anyone's plan (see main.stet).
 fn opened(stored: Private<Plan>) -> Plan {
   stored.read(private_rows.read_as(stored.owner)) else panic("an owner can read their own row")
