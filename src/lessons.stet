@@ -15,6 +15,12 @@ pub spec fn excess_of(state: State, period_id: Str, activities: [Activity]) -> I
   activities.sum(activity => activity.minutes) - period.minutes
 }
 
+pub spec fn is_written_from(lesson: Lesson, draft: Draft) -> Bool {
+  lesson.title == draft.title
+    and lesson.period == draft.period
+    and lesson.timeline.activities == draft.activities
+}
+
 // Fails with a Misfit unless the activities fill the period, at the length that it has now.
 pub fn from_draft(state: State, draft: Draft) -> Lesson {
   spec planned = draft.activities.sum(activity => activity.minutes)
@@ -30,11 +36,7 @@ pub fn from_draft(state: State, draft: Draft) -> Lesson {
     fails
   }
 
-  claim if succeeds {
-    result.title == draft.title
-      and result.period == draft.period
-      and result.timeline.activities == draft.activities
-  }
+  claim if succeeds { is_written_from(result, draft) }
 
   period = state.periods.get(draft.period)
     else fail error.new(422, "There's no such period.", code: "no_such_period")

@@ -19,6 +19,17 @@ pub fn add_plan(edit state: State, viewer: Viewer, id: Str, draft: Draft) {
     fails Misfit(misfit) and misfit.reports(minutes)
   }
 
+  claim if fails { identical(state, old state) }
+  claim state.changed_only_plan(old state, id)
+  claim if succeeds {
+    (old state).plans.row(id) is none
+      and state.plans.row(id)?.owner == viewer.id
+      and state.plan_at(id) is some(made)
+      and lessons.is_written_from(made.lesson, draft)
+      and made.revision == 1
+      and made.credit is none
+  }
+
   _ = access.department(state, viewer)
   lesson = lessons.from_draft(state, draft)
   state.plans.insert(id, Private(viewer.id, Plan { lesson }))
@@ -32,6 +43,17 @@ pub spec fn revision_excess(state: State, teacher_id: Str, id: Str, edits: Edits
   lessons.excess_after(state, plan.lesson, edits)
 }
 
+// The plan has the edits and its next revision, and nothing else is different.
+pub spec fn is_revised(after: State, before: State, id: Str, edits: Edits) -> Bool {
+  after.changed_only_plan(before, id)
+    and after.plans.row(id)?.owner == before.plans.row(id)?.owner
+    and before.plan_at(id) is some(earlier)
+    and after.plan_at(id) is some(later)
+    and lessons.has_edits(later.lesson, earlier.lesson, edits)
+    and later.revision == earlier.revision + 1
+    and later.credit == earlier.credit
+}
+
 pub fn revise(edit state: State, viewer: Viewer, id: Str, edits: Edits) {
   spec excess = revision_excess(old state, viewer.id, id, edits)
   claim succeeds == (excess == 0)
@@ -40,12 +62,7 @@ pub fn revise(edit state: State, viewer: Viewer, id: Str, edits: Edits) {
   }
 
   claim if fails { identical(state, old state) }
-  claim if succeeds {
-    access.find_plan(old state, viewer, id) is some(before)
-      and access.find_plan(state, viewer, id) is some(after)
-      and lessons.has_edits(after.plan.lesson, before.plan.lesson, edits)
-      and after.plan.credit == before.plan.credit
-  }
+  claim if succeeds { is_revised(state, old state, id, edits) }
 
   plan = access.own_plan(state, viewer, id)
   _ = access.department(state, viewer)

@@ -21,6 +21,30 @@ pub spec fn edit_excess(state: State, teacher_id: Str, id: Str, edits: Edits) ->
   lessons.excess_after(state, original.lesson, edits)
 }
 
+// The teacher has a new copy of the plan `id`, with the edits and a credit, and their loan leads to
+// it. Nothing else is different.
+pub spec fn is_forked(
+  after: State,
+  before: State,
+  teacher_id: Str,
+  id: Str,
+  new_id: Str,
+  edits: Edits,
+) -> Bool {
+  identical(after, State { ..before, plans: after.plans, loans: after.loans })
+    and after.loans.differs_only_at(before.loans, (teacher_id, id))
+    and after.loans.row((teacher_id, id))?.fork == new_id
+    and after.plans.differs_only_at(before.plans, new_id)
+    and before.plans.row(new_id) is none
+    and after.plans.row(new_id)?.owner == teacher_id
+    and before.plans.row(id)?.owner is some(author)
+    and before.plan_at(id) is some(original)
+    and after.plan_at(new_id) is some(made)
+    and lessons.has_edits(made.lesson, original.lesson, edits)
+    and made.revision == 1
+    and made.credit == Credit { plan: id, author, revision: original.revision }
+}
+
 // Applies the edits to the viewer's copy of the plan `id`. If they have none yet, it's made under
 // `new_id`.
 pub fn edit_borrowed(edit state: State, viewer: Viewer, id: Str, new_id: Str, edits: Edits) {
@@ -31,31 +55,13 @@ pub fn edit_borrowed(edit state: State, viewer: Viewer, id: Str, new_id: Str, ed
   }
 
   claim if fails { identical(state, old state) }
-  claim if succeeds { (old state).loans.row((viewer.id, id)) is not none }
 
-  // A later edit adds no plan, touches only the copy, and is applied to the copy's own lesson.
-  claim if (old state).loans.row((viewer.id, id))?.fork is some(fork) {
-    state.plans.differs_only_at((old state).plans, fork)
-      and state.plans.row(fork)?.owner == (old state).plans.row(fork)?.owner
-  }
-
-  claim if succeeds and (old state).loans.row((viewer.id, id))?.fork is some(fork) {
-    access.find_plan(old state, viewer, fork) is some(before)
-      and access.find_plan(state, viewer, fork) is some(after)
-      and lessons.has_edits(after.plan.lesson, before.plan.lesson, edits)
-  }
-
-  // The first edit adds the copy, and leaves every plan that was there as it was.
-  claim if succeeds and (old state).loans.row((viewer.id, id))?.fork is none {
-    (old state).plans.row(new_id) is none
-      and state.plans.differs_only_at((old state).plans, new_id)
-      and state.loans.row((viewer.id, id))?.fork == new_id
-      and access.find_plan(old state, viewer, id) is some(original)
-      and access.find_plan(state, viewer, new_id) is some(made)
-      and made.owner == viewer.id
-      and made.plan.credit
-        == Credit { plan: id, author: original.owner, revision: original.plan.revision }
-      and lessons.has_edits(made.plan.lesson, original.plan.lesson, edits)
+  // A later edit is a revision of the copy, so it adds no plan.
+  claim if succeeds {
+    (old state).loans.row((viewer.id, id)) is some(loan) and match loan.fork {
+      some(fork) => changes.is_revised(state, old state, fork, edits)
+      none => is_forked(state, old state, viewer.id, id, new_id, edits)
+    }
   }
 
   if access.loan(state, viewer, id).fork is some(fork) {

@@ -107,6 +107,10 @@ pub spec fn State.plan_at(self, id: Str) -> Plan? {
   stored.read(private_rows.read_as(stored.owner))
 }
 
+pub spec fn State.changed_only_plan(self, before: State, id: Str) -> Bool {
+  @plans.differs_only_at(before.plans, id) and identical(self, State { ..before, plans: @plans })
+}
+
 // Only the rules may call this, since it reads anyone's plan (see main.stet).
 fn opened(stored: Private<Plan>) -> Plan {
   stored.read(private_rows.read_as(stored.owner)) else panic("an owner can read their own row")
@@ -182,12 +186,26 @@ pub State is saved_state.Stored {
     kept_credit_is_kept = tx.keeps_rule("a plan's credit never changes", credit_is_kept)
     proved require kept_credit_is_kept
 
+    // A credit quotes a revision, so two versions of a plan must never have the same one.
+    revisions_count = plans.all_changes(before.plans, (_, was, now) => match (was, now) {
+      (some(earlier), some(later)) =>
+        opened(earlier).revision.checked_add(1) == opened(later).revision
+      (none, some(made)) => opened(made).revision == 1
+      (_, none) => true
+    })
+
+    kept_revisions_count =
+      tx.keeps_rule("a plan's revision goes up by one with each edit", revisions_count)
+    proved require kept_revisions_count
+
     one_fork = plans.all_changes(before.plans, (id, was, now) => {
       if was is none and now is some(stored) and opened(stored).credit is some(credit) {
         key = (stored.owner, credit.plan)
         before.loans.get(key) == Loan {}
           and loans.get(key) == Loan { fork: id }
-          and before.plans.get(credit.plan)?.owner == credit.author
+          and before.plans.get(credit.plan) is some(original)
+          and original.owner == credit.author
+          and opened(original).revision == credit.revision
       } else {
         true
       }

@@ -26,8 +26,8 @@ fn school() -> State {
   state
 }
 
-fn fork_of(plan: Str, author: Str = "ann") -> Private<Plan> {
-  Private("bo", Plan { ..plan_lasting(50), credit: Credit { plan, author, revision: 1 } })
+fn fork_of(plan: Str, author: Str = "ann", revision: Int = 1) -> Private<Plan> {
+  Private("bo", Plan { ..plan_lasting(50), credit: Credit { plan, author, revision } })
 }
 
 // Returns whether the rules let `user` make this edit to `school()`. "head" is the administrator.
@@ -71,16 +71,19 @@ fn delete_cells(edit state: State) {
 test "only its owner changes a plan" {
   user = each("ann", "bo", "head", "")
   revised = Plan { ..plan_lasting(50), revision: 2 }
-  id = each("cells", "new")
-  expect is_allowed(user, state => state.plans.put(id, Private("ann", revised))) == (user == "ann")
+  (id, plan) = each(("cells", revised), ("new", plan_lasting(50)))
+  expect is_allowed(user, state => state.plans.put(id, Private("ann", plan))) == (user == "ann")
   expect is_allowed(user, state => delete_cells(edit state)) == (user == "ann")
   expect not is_allowed(user, state => state.plans.put("cells", Private("bo", revised)))
 }
 
 test "a plan is saved only if it fills its period" {
   plan = each(plan_lasting(49), plan_lasting(51), plan_lasting(50, "lunch"))
-  id = each("cells", "new")
-  expect not is_allowed("ann", state => state.plans.put(id, Private("ann", plan)))
+  (id, revision) = each(("cells", 2), ("new", 1))
+  expect not is_allowed("ann", state => state.plans.put(id, Private("ann", Plan {
+    ..plan,
+    revision,
+  })))
 }
 
 test "a teacher has at most 2,000 plans" {
@@ -123,18 +126,30 @@ test "a teacher has at most 2,000 loans" {
 }
 
 test "a plan's credit never changes" {
-  changed = each(Private("bo", plan_lasting(50)), fork_of("draft", "bo"))
-  expect not is_allowed("bo", state => state.plans.put("fork", changed))
+  kept = Credit { plan: "draft", author: "ann", revision: 1 }
+  credit = each(some(kept), none, some(Credit { ..kept, author: "bo" }))
+  revised = Private("bo", Plan { ..plan_lasting(50), revision: 2, credit })
+  expect is_allowed("bo", state => state.plans.put("fork", revised)) == (credit == kept)
 }
 
-fn add_fork(edit state: State, original: Str, author: Str) {
-  state.plans.insert("new", fork_of(original, author))
+test "a plan's revision goes up by one with each edit" {
+  revision = each(0..=3)
+  var plan = Plan { ..plan_lasting(50), revision }
+  plan.lesson.title = "Cell walls"
+  expect is_allowed("ann", state => state.plans.put("cells", Private("ann", plan)))
+    == (revision == 2)
+  expect is_allowed("ann", state => state.plans.put("new", Private("ann", plan))) == (revision == 1)
+}
+
+fn add_fork(edit state: State, original: Str, author: Str, revision: Int = 1) {
+  state.plans.insert("new", fork_of(original, author, revision))
   state.loans.put(("bo", original), Loan { fork: "new" })
 }
 
 test "a loan is forked once, and credits the owner" {
   expect is_allowed("bo", state => add_fork(edit state, "cells", "ann"))
   expect not is_allowed("bo", state => add_fork(edit state, "cells", "cy"))
+  expect not is_allowed("bo", state => add_fork(edit state, "cells", "ann", revision: 2))
   expect not is_allowed("bo", state => add_fork(edit state, "draft", "ann"))
   expect not is_allowed("bo", state => state.plans.insert("new", fork_of("cells")))
 }
