@@ -71,6 +71,11 @@ pub fn revise(edit state: State, viewer: Viewer, id: Str, edits: Edits) {
 }
 
 pub fn delete_plan(edit state: State, viewer: Viewer, id: Str) {
+  claim succeeds == ((old state).plans.row(id)?.owner == viewer.id)
+  claim if succeeds { state.plans.row(id) is none }
+  claim state.plans.differs_only_at((old state).plans, id)
+  claim state.shares.differs_only_at((old state).shares, (viewer.id, id))
+
   plan = access.own_plan(state, viewer, id)
 
   // If this is a loan's copy, the loan goes back to following the original.
@@ -83,22 +88,55 @@ pub fn delete_plan(edit state: State, viewer: Viewer, id: Str) {
 }
 
 pub fn share(edit state: State, viewer: Viewer, id: Str) {
+  spec department = (old state).teachers.row(viewer.id)?.department
+  claim succeeds == ((old state).plans.row(id)?.owner == viewer.id and department is not none)
+  claim state.changed_only_share(old state, (viewer.id, id))
+
+  // Everyone in the department can then see it.
+  claim every colleague: Text {
+    if succeeds and state.teachers.row(colleague)?.department == department {
+      access.may_see(state, colleague, id)
+    }
+  }
+
   _ = access.own_plan(state, viewer, id)
   state.shares.put((viewer.id, id), access.department(state, viewer))
 }
 
 pub fn withdraw(edit state: State, viewer: Viewer, id: Str) {
+  claim succeeds == ((old state).plans.row(id)?.owner == viewer.id)
+  claim state.changed_only_share(old state, (viewer.id, id))
+
+  // Only its owner can then see it, whoever has borrowed it.
+  claim every teacher: Text {
+    if succeeds { access.may_see(state, teacher, id) == (teacher == viewer.id) }
+  }
+
   _ = access.own_plan(state, viewer, id)
   state.shares.remove((viewer.id, id))
 }
 
 pub fn borrow(edit state: State, viewer: Viewer, id: Str) {
+  claim succeeds
+    == (access.may_see(old state, viewer.id, id) and (old state).plans.row(id)?.owner != viewer.id)
+  claim state.changed_only_loan(old state, (viewer.id, id))
+
+  // Borrowing a plan again doesn't forget its fork.
+  claim if succeeds {
+    state.loans.row((viewer.id, id)) is some(loan)
+      and loan.fork == (old state).loans.row((viewer.id, id))?.fork
+  }
+
   access.check_may_borrow(state, viewer, id)
   if not state.loans.has((viewer.id, id)) { state.loans.insert((viewer.id, id), Loan {}) }
 }
 
 // Any copy that the borrower has made stays theirs.
 pub fn give_back(edit state: State, viewer: Viewer, id: Str) {
+  claim succeeds == ((old state).loans.row((viewer.id, id)) is not none)
+  claim state.loans.row((viewer.id, id)) is none
+  claim state.changed_only_loan(old state, (viewer.id, id))
+
   _ = access.loan(state, viewer, id)
   state.loans.remove((viewer.id, id))
 }

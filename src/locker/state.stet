@@ -111,6 +111,15 @@ pub spec fn State.changed_only_plan(self, before: State, id: Str) -> Bool {
   @plans.differs_only_at(before.plans, id) and identical(self, State { ..before, plans: @plans })
 }
 
+pub spec fn State.changed_only_share(self, before: State, key: ShareKey) -> Bool {
+  @shares.differs_only_at(before.shares, key)
+    and identical(self, State { ..before, shares: @shares })
+}
+
+pub spec fn State.changed_only_loan(self, before: State, key: (Text, Text)) -> Bool {
+  @loans.differs_only_at(before.loans, key) and identical(self, State { ..before, loans: @loans })
+}
+
 // Only the rules may call this, since it reads anyone's plan (see main.stet).
 fn opened(stored: Private<Plan>) -> Plan {
   stored.read(private_rows.read_as(stored.owner)) else panic("an owner can read their own row")
