@@ -47,6 +47,10 @@ pub spec fn may_see(state: State, teacher_id: Str, plan_id: Str) -> Bool {
       and state.teachers.row(owner)?.department == department)
 }
 
+pub spec fn is_private(state: State, owner: Str, plan_id: Str) -> Bool {
+  every teacher: Text { may_see(state, teacher, plan_id) == (teacher == owner) }
+}
+
 // This is the only way for a route to look inside a plan (see main.stet).
 pub fn find_plan(state: State, viewer: Viewer, id: Str) -> Visible? {
   claim (result is not none) == may_see(state, viewer.id, id)

@@ -30,6 +30,8 @@ pub fn add_plan(edit state: State, viewer: Viewer, id: Str, draft: Draft) {
       and made.credit is none
   }
 
+  claim if succeeds and (old state).is_valid() { access.is_private(state, viewer.id, id) }
+
   _ = access.department(state, viewer)
   lesson = lessons.from_draft(state, draft)
   state.plans.insert(id, Private(viewer.id, Plan { lesson }))
@@ -108,9 +110,7 @@ pub fn withdraw(edit state: State, viewer: Viewer, id: Str) {
   claim state.changed_only_share(old state, (viewer.id, id))
 
   // Only its owner can then see it, whoever has borrowed it.
-  claim every teacher: Text {
-    if succeeds { access.may_see(state, teacher, id) == (teacher == viewer.id) }
-  }
+  claim if succeeds { access.is_private(state, viewer.id, id) }
 
   _ = access.own_plan(state, viewer, id)
   state.shares.remove((viewer.id, id))
@@ -143,6 +143,20 @@ pub fn give_back(edit state: State, viewer: Viewer, id: Str) {
 
 // Returns the teacher's new record.
 pub fn move_teacher(edit state: State, id: Str, department: Text?) -> Teacher {
+  claim succeeds == ((old state).teachers.row(id) is not none)
+  claim if succeeds {
+    state.teachers.row(id) == result and result.department == department
+  }
+
+  claim state.teachers.differs_only_at((old state).teachers, id)
+
+  // Nobody else's sharing ends.
+  claim every owner: Text, plan: Text {
+    if owner != id {
+      state.shares.row((owner, plan)) == (old state).shares.row((owner, plan))
+    }
+  }
+
   var teacher = error.found(state.teachers.get(id))
 
   // They shared these with the department that they're leaving, and not with the next one.

@@ -64,6 +64,12 @@ pub fn edit_borrowed(edit state: State, viewer: Viewer, id: Str, new_id: Str, ed
     }
   }
 
+  claim if succeeds
+      and (old state).is_valid()
+      and (old state).loans.row((viewer.id, id))?.fork is none {
+    access.is_private(state, viewer.id, new_id)
+  }
+
   if access.loan(state, viewer, id).fork is some(fork) {
     return changes.revise(edit state, viewer, fork, edits)
   }

@@ -120,6 +120,38 @@ pub spec fn State.changed_only_loan(self, before: State, key: (Text, Text)) -> B
   @loans.differs_only_at(before.loans, key) and identical(self, State { ..before, loans: @loans })
 }
 
+// The tables agree with each other. The rules prove that every change keeps it so, and it's why
+// showing a loan or a plan can't panic.
+pub spec fn State.is_valid(self) -> Bool {
+  @forks_exist() and @shares_are_current() and @authors_exist()
+}
+
+// A loan's fork is the borrower's own plan, and credits the one that they borrowed.
+spec fn State.forks_exist(self) -> Bool {
+  every borrower: Text, id: Text {
+    if @loans.row((borrower, id))?.fork is some(fork) {
+      @plans.row(fork)?.owner == borrower and @plan_at(fork)?.credit?.plan == id
+    }
+  }
+}
+
+spec fn State.shares_are_current(self) -> Bool {
+  every owner: Text, id: Text {
+    if @shares.row((owner, id)) is some(department) {
+      @plans.row(id)?.owner == owner and @teachers.row(owner)?.department == department
+    }
+  }
+}
+
+spec fn State.authors_exist(self) -> Bool {
+  every id: Text {
+    (@plans.row(id)?.owner is not some(owner) or @teachers.row(owner) is not none)
+      and (@plan_at(id)?.credit is not some(credit) or @teachers.row(credit.author) is not none)
+  }
+}
+
+pub proof fn new_state_is_valid() { claim State {}.is_valid() }
+
 // Only the rules may call this, since it reads anyone's plan (see main.stet).
 fn opened(stored: Private<Plan>) -> Plan {
   stored.read(private_rows.read_as(stored.owner)) else panic("an owner can read their own row")
@@ -231,6 +263,10 @@ pub State is saved_state.Stored {
     kept_fork_is_remembered =
       tx.keeps_rule("a loan remembers its fork until that's deleted", fork_is_remembered)
     proved require kept_fork_is_remembered
+
+    if not tx.skips_proof {
+      proved require if before.is_valid() { after.is_valid() }
+    }
 
     // A request can break these, and then gets 409 and the message.
     tx.guard_rule(
