@@ -68,15 +68,30 @@ fn show(caller: SignedIn<Text>, request: Request, id: Str) -> LoanView {
 
 fn edit_plan(caller: SignedIn<Text>, request: Request, id: Str, edits: Edits) -> Response {
   database.write(request, caller, (state, tx) => {
-    (viewer, new_id) = (access.writer_for(tx), tx.new_id())
-    forks.edit_borrowed(edit state, viewer, id, new_id, edits) catch Misfit(misfit) {
-      return lessons.refuse(misfit)
-    }
-
-    loan = access.loan(state, viewer, id)
-    status: u16 = if loan.fork == new_id { 201 } else { 200 }
-    http.json_of(status, view(state, viewer, id, loan, views.whole))
+    edit_and_reply(edit state, access.writer_for(tx), id, tx.new_id(), edits)
   })
+}
+
+fn edit_and_reply(
+  edit state: State,
+  viewer: Viewer,
+  id: Str,
+  new_id: Str,
+  edits: Edits,
+) -> Response {
+  spec excess = forks.edit_excess(old state, viewer.id, id, edits)
+  claim (succeeds and result.status is 200 | 201) == (excess == 0)
+  claim if excess is some(minutes) and minutes != 0 {
+    succeeds and lessons.tells_excess(result, minutes)
+  }
+
+  forks.edit_borrowed(edit state, viewer, id, new_id, edits) catch Misfit(misfit) {
+    return lessons.refuse(misfit)
+  }
+
+  loan = access.loan(state, viewer, id)
+  status: u16 = if loan.fork == new_id { 201 } else { 200 }
+  http.json_of(status, view(state, viewer, id, loan, views.whole))
 }
 
 fn give_back(caller: SignedIn<Text>, request: Request, id: Str) -> Response {

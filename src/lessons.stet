@@ -93,7 +93,28 @@ data Refusal is Json {
   minutes_short: Int? = none,
 }
 
+// The reply is a 422 whose JSON has the minutes over or short, and not both.
+pub spec fn tells_excess(reply: Response, excess: Int) -> Bool {
+  reply.status == 422 and reply.bytes() is some(body) and any refusal: Refusal {
+    json.spells(body, refusal)
+      and if excess > 0 {
+        refusal.error == "runs_over"
+          and refusal.minutes_over == excess
+          and refusal.minutes_short is none
+      } else {
+        refusal.error == "runs_short"
+          and refusal.minutes_short == -excess
+          and refusal.minutes_over is none
+      }
+  }
+}
+
 pub fn refuse(misfit: Misfit) -> Response {
+  claim result.status == 422
+  claim every excess: Int {
+    if misfit.reports(excess) { tells_excess(result, excess) }
+  }
+
   refusal = match misfit {
     :over(minutes) => Refusal {
       error: "runs_over",

@@ -1,11 +1,11 @@
 // A teacher's own plans.
 import server/http { Created, Reply, Request, Response, SignedIn }
 import server/verbs { Verbs }
-import ./locker/access
+import ./locker/access { Viewer }
 import ./locker/changes
 import ./lessons { Draft, Edits }
 import ./paging { Listing, Wanted }
-import ./locker/state { database }
+import ./locker/state { database, State }
 import ./timeline { Misfit }
 import ./views { PlanView }
 
@@ -25,13 +25,22 @@ fn list(caller: SignedIn<Text>, request: Request, wanted: Wanted) -> Listing<Pla
 
 fn create(caller: SignedIn<Text>, request: Request, draft: Draft) -> Response {
   database.write(request, caller, (state, tx) => {
-    (viewer, id) = (access.writer_for(tx), tx.new_id())
-    changes.add_plan(edit state, viewer, id, draft) catch Misfit(misfit) {
-      return lessons.refuse(misfit)
-    }
-
-    Created(views.whole(state, access.plan(state, viewer, id))).respond()
+    create_and_reply(edit state, access.writer_for(tx), tx.new_id(), draft)
   })
+}
+
+fn create_and_reply(edit state: State, viewer: Viewer, id: Str, draft: Draft) -> Response {
+  spec excess = changes.draft_excess(old state, viewer.id, draft)
+  claim (succeeds and result.status == 201) == (excess == 0)
+  claim if excess is some(minutes) and minutes != 0 {
+    succeeds and lessons.tells_excess(result, minutes)
+  }
+
+  changes.add_plan(edit state, viewer, id, draft) catch Misfit(misfit) {
+    return lessons.refuse(misfit)
+  }
+
+  Created(views.whole(state, access.plan(state, viewer, id))).respond()
 }
 
 fn show(caller: SignedIn<Text>, request: Request, id: Str) -> PlanView {
@@ -42,13 +51,22 @@ fn show(caller: SignedIn<Text>, request: Request, id: Str) -> PlanView {
 
 fn edit_plan(caller: SignedIn<Text>, request: Request, id: Str, edits: Edits) -> Response {
   database.write(request, caller, (state, tx) => {
-    viewer = access.writer_for(tx)
-    changes.revise(edit state, viewer, id, edits) catch Misfit(misfit) {
-      return lessons.refuse(misfit)
-    }
-
-    http.json_of(200, views.whole(state, access.plan(state, viewer, id)))
+    edit_and_reply(edit state, access.writer_for(tx), id, edits)
   })
+}
+
+fn edit_and_reply(edit state: State, viewer: Viewer, id: Str, edits: Edits) -> Response {
+  spec excess = changes.revision_excess(old state, viewer.id, id, edits)
+  claim (succeeds and result.status == 200) == (excess == 0)
+  claim if excess is some(minutes) and minutes != 0 {
+    succeeds and lessons.tells_excess(result, minutes)
+  }
+
+  changes.revise(edit state, viewer, id, edits) catch Misfit(misfit) {
+    return lessons.refuse(misfit)
+  }
+
+  http.json_of(200, views.whole(state, access.plan(state, viewer, id)))
 }
 
 fn delete(caller: SignedIn<Text>, request: Request, id: Str) -> Response {
