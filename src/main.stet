@@ -11,6 +11,7 @@ import server/members
 import server/private_rows
 import server/saved_state
 import ./locker/access
+import ./locker/privacy
 import ./accounts
 import ./borrowing
 import ./departments

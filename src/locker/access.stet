@@ -119,6 +119,12 @@ pub fn own_plans<T: Owned>(
   wanted: Wanted,
   describe: fn(Visible) -> T,
 ) -> Listing<T> {
+  claim every item in result.items {
+    any id: Text {
+      find_plan(state, viewer, id) is some(found) and identical(item, describe(found))
+    }
+  }
+
   rows = state.plans.all_with_key(it => it.owner, viewer.id)
   paging.listing(rows.page(wanted.from, wanted.limit, (id, _) => {
     describe(try find_plan(state, viewer, id))
@@ -131,6 +137,14 @@ pub fn shared_plans<T: Owned>(
   wanted: Wanted,
   describe: fn(Visible) -> T,
 ) -> Listing<T> {
+  claim if succeeds {
+    every item in result.items {
+      any id: Text {
+        find_plan(state, viewer, id) is some(found) and identical(item, describe(found))
+      }
+    }
+  }
+
   rows = state.shares.all_with_key(it => it.department, department(state, viewer))
   paging.listing(rows.page(wanted.from, wanted.limit, ((_, id), _) => {
     describe(try find_plan(state, viewer, id))
@@ -143,6 +157,12 @@ pub fn loans<T: Owned>(
   wanted: Wanted,
   describe: fn(Str, Loan) -> T,
 ) -> Listing<T> {
+  claim every item in result.items {
+    any id: Text {
+      state.loans.row((viewer.id, id)) is some(own) and identical(item, describe(id, own))
+    }
+  }
+
   rows = state.loans.all().under(viewer.id)
   paging.listing(rows.page(wanted.from, wanted.limit, ((_, id), _) => {
     describe(id, try state.loans.get((viewer.id, id)))
