@@ -86,6 +86,16 @@ test "a plan is saved only if it fills its period" {
   })))
 }
 
+test "a plan is judged by the length that the same change gives its period" {
+  minutes = each(45, 50)
+  allowed = is_allowed("head", state => {
+    state.periods.put("single", Period { name: "Single", minutes: 45 })
+    state.plans.insert("new", Private("head", plan_lasting(minutes)))
+  })
+
+  expect allowed == (minutes == 45)
+}
+
 test "a teacher has at most 2,000 plans" {
   count = each(2_000, 2_001)
   allowed = is_allowed("cy", state => {
@@ -104,7 +114,7 @@ test "only its owner shares a plan, and with their own department" {
 }
 
 test "sharing ends when the owner moves or the plan is deleted" {
-  moved = Teacher { name: "ann", department: "history" }
+  moved = each(Teacher { name: "ann", department: "history" }, Teacher { name: "ann" })
   expect not is_allowed("head", state => state.teachers.put("ann", moved))
   expect not is_allowed("ann", state => state.plans.remove("cells"))
   expect is_allowed("head", state => {
@@ -130,6 +140,10 @@ test "a plan's credit never changes" {
   credit = each(some(kept), none, some(Credit { ..kept, author: "bo" }))
   revised = Private("bo", Plan { ..plan_lasting(50), revision: 2, credit })
   expect is_allowed("bo", state => state.plans.put("fork", revised)) == (credit == kept)
+
+  // Nor can a plan be given one later.
+  credited = Private("ann", Plan { ..plan_lasting(50), revision: 2, credit })
+  expect is_allowed("ann", state => state.plans.put("cells", credited)) == (credit is none)
 }
 
 test "a plan's revision goes up by one with each edit" {
@@ -154,6 +168,10 @@ test "a loan is forked once, and credits the owner" {
   expect not is_allowed("bo", state => state.plans.insert("new", fork_of("cells")))
 }
 
+test "a plan that isn't borrowed can't be forked" {
+  expect not is_allowed("bo", state => add_fork(edit state, "fork", "bo"))
+}
+
 test "a loan remembers its fork until that's deleted" {
   is_deleted = each(false, true)
   allowed = is_allowed("bo", state => {
@@ -162,4 +180,5 @@ test "a loan remembers its fork until that's deleted" {
   })
 
   expect allowed == is_deleted
+  expect not is_allowed("bo", state => state.loans.put(("bo", "draft"), Loan { fork: "cells" }))
 }
