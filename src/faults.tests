@@ -1,7 +1,7 @@
 // Requests that race, and a server that crashes. `simulate` runs its part many times: with
 // `only: []` in different orders, and otherwise with a crash or a bad disk at each write too.
 import tasks
-import server/scenarios
+import server/scenarios { power_loss, start }
 import ./helpers { id_of, period_json, plan_json, retimed, set_department, with_school }
 
 test "first edits that race make one copy between them" with scenarios {
@@ -104,5 +104,60 @@ test "whatever fails, an acknowledged plan is kept and a retry doesn't save it t
 
     expect ann.post("/plans", plan).status() == 201
     expect school.ann.get("/plans").int_at("items.size") == 1
+  })
+}
+
+// If one of these were lost, Bo would see the plan again after Ann was told that he couldn't.
+test "whatever fails, an acknowledged withdrawal, deletion or move is kept" with scenarios {
+  with_school(school => {
+    (id, ann_id) = (school.lend_plan("Cells"), id_of(school.ann))
+    request = each(
+      school.ann.new_request("DELETE", "/plans/{id}/share", ""),
+      school.ann.new_request("DELETE", "/plans/{id}", ""),
+      school.head.new_request("DELETE", "/teachers/{ann_id}/department", ""),
+    )
+
+    reply = simulate(() => request.send())
+    power_loss()
+    start([])
+
+    // It's saved whole or not at all, so the owner and the borrower agree on which.
+    is_hidden = school.bo.get("/borrowed/{id}").text_at("status") == "withdrawn"
+    if reply.end is :status(200 | 204) { expect is_hidden }
+    own = school.ann.get("/plans/{id}")
+    expect is_hidden == (own.status() == 404 or own.json_at("shared") == "false")
+    expect school.bo.get("/shared").int_at("items.size") == if is_hidden { 0 } else { 1 }
+  })
+}
+
+test "whatever fails, an acknowledged edit is kept and a retry is no second revision"
+    with scenarios {
+  with_school(school => {
+    path = "/plans/{school.write_plan(school.ann, "Cells")}"
+    ann = school.ann.with_header("idempotency-key", "retime")
+    reply = simulate(() => ann.patch(path, retimed([50])))
+    power_loss()
+    start([])
+    if reply.end is :status(200) { expect school.ann.get(path).body == reply.body }
+
+    expect ann.patch(path, retimed([50])).status() == 200
+    expect school.ann.get(path).int_at("revision") == 2
+  })
+}
+
+test "an edit that races the owner's credits the revision that it copied" with scenarios {
+  with_school(school => {
+    id = school.lend_plan("Cells")
+    (revised, forked) = simulate(
+      only: [],
+      () => tasks.all(
+        () => school.ann.patch("/plans/{id}", `{"title":"Cell walls"}`),
+        () => school.bo.patch("/borrowed/{id}", retimed([50])),
+      ),
+    )
+
+    expect school.ann.get("/plans/{id}").body == revised.body
+    copied = (forked.int_at("plan.credit.revision"), forked.text_at("plan.title"))
+    expect copied == (1, "Cells") or copied == (2, "Cell walls")
   })
 }
