@@ -20,6 +20,8 @@ test "a period has a name, and lasts from a minute to a day" with scenarios {
     }
 
     expect head.post("/periods", period_json(" ", 50)).status() == 400
+    expect head.post("/periods", period_json("e".repeat(101), 50)).status() == 400
+    expect head.post("/periods", period_json("é".repeat(100), 50)).status() == 201
     expect head.post("/periods", period_json("Shortest", 1)).status() == 201
     expect head.post("/periods", period_json("Longest", 1_440)).status() == 201
   })

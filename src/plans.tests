@@ -50,6 +50,17 @@ test "a plan needs a title, a real period and activities that take time" with sc
   })
 }
 
+test "a title has up to 200 characters, and an activity up to a million minutes" with scenarios {
+  with_school(school => {
+    (ann, single) = (school.ann, school.single)
+    expect ann.post("/plans", plan_json("é".repeat(200), single, [50])).status() == 201
+    expect ann.post("/plans", plan_json("e".repeat(201), single, [50])).status() == 400
+    expect ann.post("/plans", plan_json("Cells", single, [1_000_000])).int_at("minutes_over")
+      == 999_950
+    expect ann.post("/plans", plan_json("Cells", single, [1_000_001])).status() == 400
+  })
+}
+
 test "only a teacher in a department writes plans" with scenarios {
   with_school(school => {
     plan = plan_json("Cells", school.single, [50])
