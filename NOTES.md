@@ -22,6 +22,7 @@
 - A plan whose period has changed or been removed can still be read, shared and borrowed. An edit, including a borrower's first, has to fit a period as it is now.
 - Giving a plan back keeps the fork, and borrowing it again allows a new one. Deleting a fork makes its loan follow the original again.
 - A fork credits the plan that was borrowed, even if that was itself a fork. The credit has that plan's id, author and revision, but not its title, which may since have become private.
+- Every accepted edit adds one to a plan's revision, even if it sends what was already there. A new plan or fork starts at 1, and sharing doesn't count as an edit.
 - An edit that sends no parts is refused, so it doesn't fork. Of two edits to the same part, the later wins.
 - Two periods, or two departments, can't have names that differ only in case.
 - Minutes are whole numbers: 1 to 1,440 for a period, and 1 to 1,000,000 for an activity. A name has up to 100 characters, a title 200, and a request 64 KiB.

@@ -11,7 +11,7 @@ import server/members
 import server/private_rows
 import server/saved_state
 import ./locker/access
-import ./locker/privacy
+import ./locker/privacy  // so that a release proves it
 import ./accounts
 import ./borrowing
 import ./departments

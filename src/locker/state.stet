@@ -70,7 +70,7 @@ pub type State {
   pub departments: store.Table<Text, Department, store.InMemory, DepartmentIndexes> = store.Table(),
   pub teachers: store.Table<Text, Teacher> = store.Table(),
 
-  // Code outside this folder reaches these three only through functions that take a Viewer.
+  // Code outside this folder can only read these three through functions that take a Viewer.
   internal plans: store.Table<Text, Private<Plan>, store.InMemory, PlanIndexes> = store.Table(),
 
   // The department that each shared plan is shared with. This is apart from `plans`, so that moving
@@ -120,8 +120,8 @@ pub spec fn State.changed_only_loan(self, before: State, key: (Text, Text)) -> B
   @loans.differs_only_at(before.loans, key) and identical(self, State { ..before, loans: @loans })
 }
 
-// The tables agree with each other. The rules prove that every change keeps it so, and it's why
-// showing a loan or a plan can't panic.
+// The tables agree with each other. The rules prove that every change keeps it so, and the code
+// that shows a loan or a plan relies on it.
 pub spec fn State.is_valid(self) -> Bool {
   @forks_exist() and @shares_are_current() and @authors_exist()
 }
