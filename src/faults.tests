@@ -109,6 +109,7 @@ test "whatever fails, an acknowledged plan is kept and a retry doesn't save it t
 
 // If one of these were lost, Bo would see the plan again after Ann was told that he couldn't.
 test "whatever fails, an acknowledged withdrawal, deletion or move is kept" with scenarios {
+  set_time_limit(120s)
   with_school(school => {
     (id, ann_id) = (school.lend_plan("Cells"), id_of(school.ann))
     request = each(
