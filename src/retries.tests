@@ -1,6 +1,6 @@
 // What the server keeps so that it can answer a write that's sent again under its idempotency key.
 import json
-import server/scenarios { stored_rows }
+import server/scenarios { Call, stored_rows }
 import ./helpers { School, SentActivity, created_id, with_school }
 
 fn plan_with_notes(school: School, size: Int) -> Text {
@@ -26,5 +26,49 @@ test "renaming a large plan doesn't store another copy of it each time" with sce
     }
 
     expect stored_size() - before < 60_000
+  })
+}
+
+// Every write whose reply has a plan in it. The other replies are short whatever was sent.
+type Save = create | revise | fork | revise_fork
+type Kilobytes = Int where 0 <= it <= 65
+
+// Saves whatever has to come first, and returns the request, which has a key.
+fn prepare(school: School, save: Save, plan: Str) -> Call {
+  ann = school.ann.with_header("idempotency-key", "once")
+  if save is :create { return ann.new_request("POST", "/plans", plan) }
+
+  (id, rename) = (created_id(school.ann.post("/plans", plan)), `{"title":"Cell"}`)
+  if save is :revise { return ann.new_request("PATCH", "/plans/{id}", rename) }
+
+  expect school.ann.put("/plans/{id}/share", "").status() == 204
+  expect school.bo.put("/borrowed/{id}", "").status() == 204
+  if save is :revise_fork {
+    expect school.bo.patch("/borrowed/{id}", rename).status() == 201
+  }
+
+  school.bo.with_header("idempotency-key", "once").new_request("PATCH", "/borrowed/{id}", rename)
+}
+
+// test/run.stet checks how many keys a teacher may have, so the two bound what they can store.
+test "a key keeps at most 16 KiB of reply, and its write is never done twice" (notes: Kilobytes)
+    with scenarios {
+  with_school(school => {
+    request = prepare(school, each(Save.all), plan_with_notes(school, notes * 1_000))
+    first = request.send()
+    expect first.status() is 200 | 201
+
+    // A row also has the key and a hash of the request, and is measured here as escaped JSON.
+    [kept] = stored_rows("kit_keys_used") else panic("one key was sent")
+    expect kept.value.size < 18_000
+
+    plans = stored_rows("plans")
+    again = request.send()
+    expect not plans.is_empty() and stored_rows("plans") == plans
+    if first.body.size <= 16_384 {
+      expect again.status() == first.status() and again.body == first.body
+    } else {
+      expect again.status() == 409 and again.text_at("error") == "already_done"
+    }
   })
 }

@@ -1,5 +1,6 @@
 // Checks the built server for what a simulation can't show: real sockets, files and sizes.
 // It runs in an empty folder, with the program's path in PROGRAM and its address in URL.
+import codec
 import exec
 import json { Json }
 import settings
@@ -16,6 +17,7 @@ data Draft is Json { title: Text, period: Text, activities: List<Activity> }
 const password = "a long password"
 const max_body = 65_536
 const max_plans = 2_000
+const max_daily_keys = 10_000
 
 // Starts the server, and waits until it says that it's ready.
 fn start() -> exec.Child {
@@ -44,9 +46,11 @@ fn client(path: Url, name: Str) -> web.Client {
   api
 }
 
-// Sends a request, and panics unless it gets that status.
+// Sends a request under a new idempotency key, and panics unless it gets that status.
 fn call(api: web.Client, method: Str, path: Url, body: Str, status: u16) -> web.Response {
-  request = web.Request { method, body: :bytes("application/json", body) }
+  key = codec.hex(Random.bytes(16))
+  headers: [(Str, Str)] = [("idempotency-key", key)]
+  request = web.Request { method, headers, body: :bytes("application/json", body) }
   :response(response) = api.send(path, request) else panic("{method} got no reply")
   if response.status != status { panic("{method} got {response.status}, and not {status}") }
   response
@@ -76,12 +80,25 @@ fn count(api: web.Client, list: Str) -> Int {
   }
 }
 
+// Cy uses all of a day's keys on one plan, and can then still save a plan without one.
+fn use_up_keys(cy: web.Client, period: Str) {
+  activities: List<Activity> = [Activity { title: "Trip", minutes: 1_440, notes: "" }]
+  plan = json.encode(Draft { title: "Day", period, activities })
+  id = call(cy, "POST", "/plans", plan, 201).parse_json<Row>().id
+  for _ in 1..max_daily_keys { _ = call(cy, "PATCH", "/plans/{id}", plan, 200) }
+  _ = call(cy, "PATCH", "/plans/{id}", plan, 429)
+  _ = cy.post_json<Row>("/plans", plan)
+}
+
 fn main() {
   var server = start()
   head = client("/login", "head")
   period = head.post_json<Row>("/periods", `{"name":"Day","minutes":1440}`).id
   department = head.post_json<Row>("/departments", `{"name":"Science"}`).id
   (ann, bo) = (hire(head, "ann", department), hire(head, "bo", department))
+
+  // This mustn't cost Ann or Bo any of their keys.
+  use_up_keys(hire(head, "cy", department), period)
 
   // Ann fills her locker with the largest plans, and Bo borrows them all.
   _ = call(ann, "POST", "/plans", day_plan(period, max_body + 1), 413)
