@@ -24,6 +24,11 @@ import ./locker/state { admin_role, database }
 // plans too, but can't send anything.
 claim never uses private_rows.read_as except [access.find_plan, state.State.rules]
 
+// A write's reply is kept in memory for a day if it has an idempotency key, and a small edit's
+// reply is the whole plan. These hold that to less than a teacher's quota of plans can take.
+const max_kept_reply = 16_384
+const max_daily_keys = 10_000
+
 fn add_routes(edit router: http.Router<Text>) {
   accounts.add_routes(edit router)
   periods.add_routes(edit router)
@@ -42,11 +47,17 @@ pub fn main() {
   system.private_file_modes()  // so that this machine's other users can't read what it saves
   host = settings.host("HOST") else "127.0.0.1"
   port = settings.port("PORT") else 8080
-  http_config = http.Config { max_body: 65_536, staff_role: admin_role, logged_params: ["id"] }
+  http_config = http.Config {
+    max_body: 65_536,
+    max_kept_response: max_kept_reply,
+    staff_role: admin_role,
+    logged_params: ["id"],
+  }
 
   // Check the settings first, since opening the data may upgrade it, and that can't be undone.
   http_config.validate(host)
-  with saved_state.Store = database.open() {
+  options = saved_state.Options { max_idempotency_keys_per_caller: max_daily_keys }
+  with saved_state.Store = database.open(options) {
     members.add_admin_from_env("ADMIN_NAME", "ADMIN_PASSWORD", database, role: admin_role)
     cores.each(config.core_count(port), _ => {
       http.serve(
