@@ -85,6 +85,15 @@ fn edit_and_reply(
     succeeds and lessons.tells_excess(result, minutes)
   }
 
+  claim if excess != 0 {
+    identical(state, old state) and (fails or result.status == 422)
+  } else if forks.fork_of(old state, viewer.id, id) is some(fork) {
+    changes.is_revised(state, old state, fork, edits)
+  } else {
+    forks.is_forked(state, old state, viewer.id, id, new_id, edits)
+      and (not (old state).is_valid() or access.is_private(state, viewer.id, new_id))
+  }
+
   forks.edit_borrowed(edit state, viewer, id, new_id, edits) catch Misfit(misfit) {
     return lessons.refuse(misfit)
   }

@@ -36,6 +36,14 @@ fn create_and_reply(edit state: State, viewer: Viewer, id: Str, draft: Draft) ->
     succeeds and lessons.tells_excess(result, minutes)
   }
 
+  claim if excess == 0 {
+    changes.is_added(state, old state, viewer.id, id, draft)
+  } else {
+    identical(state, old state) and (fails or result.status == 422)
+  }
+
+  claim if excess == 0 and (old state).is_valid() { access.is_private(state, viewer.id, id) }
+
   changes.add_plan(edit state, viewer, id, draft) catch Misfit(misfit) {
     return lessons.refuse(misfit)
   }
@@ -60,6 +68,12 @@ fn edit_and_reply(edit state: State, viewer: Viewer, id: Str, edits: Edits) -> R
   claim (succeeds and result.status == 200) == (excess == 0)
   claim if excess is some(minutes) and minutes != 0 {
     succeeds and lessons.tells_excess(result, minutes)
+  }
+
+  claim if excess == 0 {
+    changes.is_revised(state, old state, id, edits)
+  } else {
+    identical(state, old state) and (fails or result.status == 422)
   }
 
   changes.revise(edit state, viewer, id, edits) catch Misfit(misfit) {

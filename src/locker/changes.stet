@@ -12,6 +12,17 @@ pub spec fn draft_excess(state: State, teacher_id: Str, draft: Draft) -> Int? {
   lessons.excess_of(state, draft.period, draft.activities)
 }
 
+// The teacher has a new plan that's written from the draft, and nothing else is different.
+pub spec fn is_added(after: State, before: State, teacher_id: Str, id: Str, draft: Draft) -> Bool {
+  after.changed_only_plan(before, id)
+    and before.plans.row(id) is none
+    and after.plans.row(id)?.owner == teacher_id
+    and after.plan_at(id) is some(made)
+    and lessons.is_written_from(made.lesson, draft)
+    and made.revision == 1
+    and made.credit is none
+}
+
 pub fn add_plan(edit state: State, viewer: Viewer, id: Str, draft: Draft) {
   spec excess = draft_excess(old state, viewer.id, draft)
   claim succeeds == (excess == 0)
@@ -20,16 +31,7 @@ pub fn add_plan(edit state: State, viewer: Viewer, id: Str, draft: Draft) {
   }
 
   claim if fails { identical(state, old state) }
-  claim state.changed_only_plan(old state, id)
-  claim if succeeds {
-    (old state).plans.row(id) is none
-      and state.plans.row(id)?.owner == viewer.id
-      and state.plan_at(id) is some(made)
-      and lessons.is_written_from(made.lesson, draft)
-      and made.revision == 1
-      and made.credit is none
-  }
-
+  claim if succeeds { is_added(state, old state, viewer.id, id, draft) }
   claim if succeeds and (old state).is_valid() { access.is_private(state, viewer.id, id) }
 
   _ = access.department(state, viewer)

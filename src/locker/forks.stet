@@ -21,6 +21,11 @@ pub spec fn edit_excess(state: State, teacher_id: Str, id: Str, edits: Edits) ->
   lessons.excess_after(state, original.lesson, edits)
 }
 
+// The id of the teacher's copy of the plan that they've borrowed, if they've made one.
+pub spec fn fork_of(state: State, teacher_id: Str, id: Str) -> Text? {
+  state.loans.row((teacher_id, id))?.fork
+}
+
 // The teacher has a new copy of the plan `id`, with the edits and a credit, and their loan leads to
 // it. Nothing else is different.
 pub spec fn is_forked(
