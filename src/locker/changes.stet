@@ -80,6 +80,13 @@ pub fn delete_plan(edit state: State, viewer: Viewer, id: Str) {
   claim state.plans.differs_only_at((old state).plans, id)
   claim state.shares.differs_only_at((old state).shares, (viewer.id, id))
 
+  // Nobody loses a loan, and only one whose copy this was can change.
+  claim every borrower: Text, original: Text {
+    state.loans.row((borrower, original)) == (old state).loans.row((borrower, original))
+      or ((old state).loans.row((borrower, original))?.fork == id
+        and state.loans.row((borrower, original)) == Loan {})
+  }
+
   plan = access.own_plan(state, viewer, id)
 
   // If this is a loan's copy, the loan goes back to following the original.
@@ -147,7 +154,9 @@ pub fn give_back(edit state: State, viewer: Viewer, id: Str) {
 pub fn move_teacher(edit state: State, id: Str, department: Text?) -> Teacher {
   claim succeeds == ((old state).teachers.row(id) is not none)
   claim if succeeds {
-    state.teachers.row(id) == result and result.department == department
+    state.teachers.row(id) == result
+      and result.department == department
+      and (old state).teachers.row(id)?.name == result.name  // Credits show this name.
   }
 
   claim state.teachers.differs_only_at((old state).teachers, id)
