@@ -4,6 +4,10 @@
 - **What should happen to saved plans when a period's length changes?** For now they stay as they were written, and are marked `"fits_period": false`. Their next edit has to fill the new length.
 - **Can a teacher be in two departments?** The spec says "their department", so for now they're in one at most.
 - **May the administrator read plans?** The spec doesn't say so, so for now they can't.
+- **May a fork be shared with another department?** For now it's the borrower's own plan. So one who moves can share it with their new department, which then sees the original's words and author, even if the author has withdrawn it. The alternative is to share a fork only in the department that it came from.
+- **Should anyone be able to join?** For now they can, even as "аnn" with a Cyrillic а, which looks like "ann" in the administrator's list. The administrator can't remove an account or end its tokens, so a stolen one keeps its private plans. The alternative is invitations, and a route that disables an account.
+- **Should wrong logins be limited by address?** For now only guesses at one name are slowed. A flood of logins delays the others from the same address, which may be the whole school's. A limit would end the flood, but would let one pupil shut that address out.
+- **Should the server refuse to start if its tables are out of step?** For now it doesn't look. Only a build that skipped `stet prove` could save such data. A loan whose fork is missing then gives its borrower's list a 500, until they give it back.
 
 ## What must always hold
 1. A plan is saved only when its activities fill the period exactly, and a refusal tells me how many minutes I'm over or short.
@@ -15,7 +19,7 @@
 7. Once I'm told that something is saved, it's still there after a restart or a crash.
 
 ## Other rules
-- Anyone can join, under any free name. Until the administrator assigns them to a department, they can't write, share or browse plans. So the administrator should confirm who an account belongs to before assigning it.
+- Anyone can join, under any free name. Until the administrator assigns them to a department, they can't write, share or browse plans. So the administrator should ask a teacher for the id that `GET /me` gives them, and not go by the name.
 - A teacher who is unassigned can still read and delete their own plans. Accounts and departments are never deleted, and there's no reset for a forgotten password.
 - An administrator isn't a teacher. One who teaches joins with a second account.
 - A teacher who moves keeps their plans and forks, which all become private. They may share them with the new department.
