@@ -1,13 +1,7 @@
 # Notes
 
 ## Open questions
-- **What should happen to saved plans when a period's length changes?** For now they stay as they were written, and are marked `"fits_period": false`. Their next edit has to fill the new length.
-- **Can a teacher be in two departments?** The spec says "their department", so for now they're in one at most.
-- **May the administrator read plans?** The spec doesn't say so, so for now they can't.
-- **May a fork be shared with another department?** For now it's the borrower's own plan. So one who moves can share it with their new department, which then sees the original's words and author, even if the author has withdrawn it. The alternative is to share a fork only in the department that it came from.
-- **Should anyone be able to join?** For now they can, even as "аnn" with a Cyrillic а, which looks like "ann" in the administrator's list. The administrator can't remove an account or end its tokens, so a stolen one keeps its private plans. The alternative is invitations, and a route that disables an account.
-- **Should wrong logins be limited by address?** For now only guesses at one name are slowed. A flood of logins delays the others from the same address, which may be the whole school's. A limit would end the flood, but would let one pupil shut that address out.
-- **Should the server refuse to start if its tables are out of step?** For now it doesn't look. Only a build that skipped `stet prove` could save such data. A loan whose fork is missing then gives its borrower's list a 500, until they give it back.
+- **If both sides add the same activity, and only one gives it notes, does an update clash?** The base has nothing to compare those notes with, so for now it does, and the borrower chooses. The alternative is to take the notes that were written.
 
 ## What must always hold
 1. A plan is saved only when its activities fill the period exactly, and a refusal tells me how many minutes I'm over or short.
@@ -17,17 +11,27 @@
 5. A rejected edit changes nothing, and leaves no stray copy behind.
 6. Only an administrator sets period lengths and assigns teachers to departments.
 7. Once I'm told that something is saved, it's still there after a restart or a crash.
+8. A kept revision reads exactly as I saved it, and only I can see my history.
+9. An update never loses a change of mine unless I prefer theirs, never alters the original, and tells me nothing of an original that I may not see.
+10. A refused restore or update changes nothing, including the history and the base.
 
 ## Other rules
-- Anyone can join, under any free name. Until the administrator assigns them to a department, they can't write, share or browse plans. So the administrator should ask a teacher for the id that `GET /me` gives them, and not go by the name.
-- A teacher who is unassigned can still read and delete their own plans. Accounts and departments are never deleted, and there's no reset for a forgotten password.
-- An administrator isn't a teacher. One who teaches joins with a second account.
-- A teacher who moves keeps their plans and forks, which all become private. They may share them with the new department.
-- A plan whose period has changed or been removed can still be read, shared and borrowed. An edit, including a borrower's first, has to fit a period as it is now.
-- Giving a plan back keeps the fork, and borrowing it again allows a new one. Deleting a fork makes its loan follow the original again.
+- Anyone can join, under any free name, even one that looks like another's. Until the administrator assigns them to a department, they can't write, share or browse plans. So the administrator should ask a teacher for the id that `GET /me` gives them, and not go by the name.
+- A teacher who is unassigned can still read and delete their own plans. Accounts and departments are never deleted, the administrator can't end an account's tokens, and there's no reset for a forgotten password.
+- Wrong guesses at one name's password are slowed. Logins aren't limited by address.
+- An administrator isn't a teacher, and can't read plans. One who teaches joins with a second account.
+- A teacher is in one department at most. One who moves keeps their plans and forks, which all become private. They may share them with the new department, even a fork whose original has been withdrawn.
+- A plan whose period has changed or been removed stays as it was written, is marked `"fits_period": false`, and can still be read, shared and borrowed. An edit, including a borrower's first, has to fit a period as it is now.
+- Giving a plan back keeps the fork, which can then no longer be updated. Borrowing it again allows a new one. Deleting a fork makes its loan follow the original again.
 - A fork credits the plan that was borrowed, even if that was itself a fork. The credit has that plan's id, author and revision, but not its title, which may since have become private.
 - Every accepted edit adds one to a plan's revision, even if it sends what was already there. A new plan or fork starts at 1, and sharing doesn't count as an edit.
 - An edit that sends no parts is refused, so it doesn't fork. Of two edits to the same part, the later wins.
 - Two periods, or two departments, can't have names that differ only in case.
 - Minutes are whole numbers: 1 to 1,440 for a period, and 1 to 1,000,000 for an activity. A name has up to 100 characters, a title 200, and a request 64 KiB.
 - A teacher has at most 2,000 plans, counting forks, and 2,000 borrowed plans.
+- A plan keeps 20 earlier revisions, and a teacher 2,000 in all. Past a limit, that plan or teacher loses the one replaced longest ago, even if the clock has been set back. An edit that meets both limits drops only its own plan's oldest.
+- Deleting a plan deletes its history, and a fork has only its own. The current revision can be restored like any other.
+- A fork's base is the original as it was at the fork or the last update, even if the owner's history has dropped that revision. Restoring doesn't move it back.
+- An update's 64 KiB are 65,536 bytes of UTF-8. A clash is reported before that limit, and that limit before a result that doesn't fit its period.
+- A plan saved before histories were kept has one that starts at its revision of that time, with a null `saved_at`. A fork from then has no base, so its `newer` goes by its credit's revision, and in its first update every part that differs clashes.
+- The server doesn't check at startup that its saved tables are in step.
