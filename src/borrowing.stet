@@ -7,7 +7,7 @@ import ./locker/changes
 import ./locker/forks
 import ./lessons { Edits }
 import ./paging { Listing, Wanted }
-import ./locker/state { database, Loan, State }
+import ./locker/state { database, Loan, Stamp, stamp_for, State }
 import ./timeline { Misfit }
 import ./views { PlanView }
 
@@ -68,7 +68,7 @@ fn show(caller: SignedIn<Text>, request: Request, id: Str) -> LoanView {
 
 fn edit_plan(caller: SignedIn<Text>, request: Request, id: Str, edits: Edits) -> Response {
   database.write(request, caller, (state, tx) => {
-    edit_and_reply(edit state, access.writer_for(tx), id, tx.new_id(), edits)
+    edit_and_reply(edit state, access.writer_for(tx), id, tx.new_id(), edits, stamp_for(edit tx))
   })
 }
 
@@ -78,6 +78,7 @@ fn edit_and_reply(
   id: Str,
   new_id: Str,
   edits: Edits,
+  stamp: Stamp,
 ) -> Response {
   spec excess = forks.edit_excess(old state, viewer.id, id, edits)
   claim (succeeds and result.status is 200 | 201) == (excess == 0)
@@ -94,7 +95,7 @@ fn edit_and_reply(
       and (not (old state).is_valid() or access.is_private(state, viewer.id, new_id))
   }
 
-  forks.edit_borrowed(edit state, viewer, id, new_id, edits) catch Misfit(misfit) {
+  forks.edit_borrowed(edit state, viewer, id, new_id, edits, stamp) catch Misfit(misfit) {
     return lessons.refuse(misfit)
   }
 

@@ -112,3 +112,17 @@ pub fn School.lend_plan(self, title: Str) -> Text {
   expect @bo.put("/borrowed/{id}", "").status() == 204
   id
 }
+
+// The revisions that a plan's history lists, read in pages of `limit`.
+pub fn revisions_of(teacher: TestClient, id: Str, limit: Int = 50) -> List<Int> {
+  var numbers = List<Int>(), from: Text = ""
+  loop {
+    page = teacher.get("/plans/{id}/revisions?limit={limit}&from={from}")
+    expect 1 <= page.int_at("items.size") <= limit
+    for i in 0..page.int_at("items.size") { numbers.push(page.int_at("items.{i}.revision")) }
+    if page.json_at("next") == "null" { return numbers }
+    from = page.text_at("next")
+  }
+}
+
+pub fn down_from(high: Int, low: Int) -> List<Int> { List.filled_by(high - low + 1, i => high - i) }

@@ -17,6 +17,7 @@ import ./borrowing
 import ./departments
 import ./periods
 import ./plans
+import ./revisions
 import ./sharing
 import ./locker/state { admin_role, database }
 
@@ -34,6 +35,7 @@ fn add_routes(edit router: http.Router<Text>) {
   periods.add_routes(edit router)
   departments.add_routes(edit router)
   plans.add_routes(edit router)
+  revisions.add_routes(edit router)
   sharing.add_routes(edit router)
   borrowing.add_routes(edit router)
   router.health("/healthz", () => true)

@@ -5,7 +5,7 @@ import ./locker/access { Viewer }
 import ./locker/changes
 import ./lessons { Draft, Edits }
 import ./paging { Listing, Wanted }
-import ./locker/state { database, State }
+import ./locker/state { database, Stamp, stamp_for, State }
 import ./timeline { Misfit }
 import ./views { PlanView }
 
@@ -25,11 +25,17 @@ fn list(caller: SignedIn<Text>, request: Request, wanted: Wanted) -> Listing<Pla
 
 fn create(caller: SignedIn<Text>, request: Request, draft: Draft) -> Response {
   database.write(request, caller, (state, tx) => {
-    create_and_reply(edit state, access.writer_for(tx), tx.new_id(), draft)
+    create_and_reply(edit state, access.writer_for(tx), tx.new_id(), draft, tx.now)
   })
 }
 
-fn create_and_reply(edit state: State, viewer: Viewer, id: Str, draft: Draft) -> Response {
+fn create_and_reply(
+  edit state: State,
+  viewer: Viewer,
+  id: Str,
+  draft: Draft,
+  now: Moment,
+) -> Response {
   spec excess = changes.draft_excess(old state, viewer.id, draft)
   claim (succeeds and result.status == 201) == (excess == 0)
   claim if excess is some(minutes) and minutes != 0 {
@@ -44,7 +50,7 @@ fn create_and_reply(edit state: State, viewer: Viewer, id: Str, draft: Draft) ->
 
   claim if excess == 0 and (old state).is_valid() { access.is_private(state, viewer.id, id) }
 
-  changes.add_plan(edit state, viewer, id, draft) catch Misfit(misfit) {
+  changes.add_plan(edit state, viewer, id, draft, now) catch Misfit(misfit) {
     return lessons.refuse(misfit)
   }
 
@@ -59,11 +65,17 @@ fn show(caller: SignedIn<Text>, request: Request, id: Str) -> PlanView {
 
 fn edit_plan(caller: SignedIn<Text>, request: Request, id: Str, edits: Edits) -> Response {
   database.write(request, caller, (state, tx) => {
-    edit_and_reply(edit state, access.writer_for(tx), id, edits)
+    edit_and_reply(edit state, access.writer_for(tx), id, edits, stamp_for(edit tx))
   })
 }
 
-fn edit_and_reply(edit state: State, viewer: Viewer, id: Str, edits: Edits) -> Response {
+fn edit_and_reply(
+  edit state: State,
+  viewer: Viewer,
+  id: Str,
+  edits: Edits,
+  stamp: Stamp,
+) -> Response {
   spec excess = changes.revision_excess(old state, viewer.id, id, edits)
   claim (succeeds and result.status == 200) == (excess == 0)
   claim if excess is some(minutes) and minutes != 0 {
@@ -76,7 +88,7 @@ fn edit_and_reply(edit state: State, viewer: Viewer, id: Str, edits: Edits) -> R
     identical(state, old state) and (fails or result.status == 422)
   }
 
-  changes.revise(edit state, viewer, id, edits) catch Misfit(misfit) {
+  changes.revise(edit state, viewer, id, edits, stamp) catch Misfit(misfit) {
     return lessons.refuse(misfit)
   }
 

@@ -16,9 +16,14 @@ fn plan_with_notes(school: School, size: Int) -> Text {
 
 fn stored_size() -> Int { stored_rows().sum(row => row.key.size + row.value.size) }
 
-test "renaming a large plan doesn't store another copy of it each time" with scenarios {
+test "once its history is full, renaming a large plan doesn't store another copy each time"
+    with scenarios {
   with_school(school => {
     id = created_id(school.ann.post("/plans", plan_with_notes(school, 60_000)))
+    for _ in 0..20 {
+      expect school.ann.patch("/plans/{id}", `{"title":"Cell"}`).status() == 200
+    }
+
     before = stored_size()
     for key in 0..10 {
       ann = school.ann.with_header("idempotency-key", "{key}")

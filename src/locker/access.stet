@@ -89,13 +89,16 @@ pub fn plan(state: State, viewer: Viewer, id: Str) -> Visible {
   error.found(find_plan(state, viewer, id))
 }
 
-internal fn own_plan(state: State, viewer: Viewer, id: Str) -> Plan {
+internal fn own_plan(
+  state: State,
+  viewer: Viewer,
+  id: Str,
+  refusal: error.Sentence = "Only its owner can change this plan.",
+) -> Plan {
   claim succeeds == (state.plans.row(id)?.owner == viewer.id)
 
   visible = plan(state, viewer, id)
-  if visible.owner != viewer.id {
-    fail error.forbidden("Only its owner can change this plan.", code: "not_yours")
-  }
+  if visible.owner != viewer.id { fail error.forbidden(refusal, code: "not_yours") }
 
   visible.plan
 }

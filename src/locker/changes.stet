@@ -2,7 +2,8 @@
 import error
 import server/private_rows { Private }
 import ./access { Viewer }
-import ./state { Loan, Plan, State, Teacher }
+import ./history
+import ./state { Loan, Plan, RevisionKey, Stamp, State, Teacher }
 import ../lessons { Draft, Edits }
 import ../timeline { Misfit }
 
@@ -23,7 +24,7 @@ pub spec fn is_added(after: State, before: State, teacher_id: Str, id: Str, draf
     and made.credit is none
 }
 
-pub fn add_plan(edit state: State, viewer: Viewer, id: Str, draft: Draft) {
+pub fn add_plan(edit state: State, viewer: Viewer, id: Str, draft: Draft, now: Moment) {
   spec excess = draft_excess(old state, viewer.id, draft)
   claim succeeds == (excess == 0)
   claim if excess is some(minutes) and minutes != 0 {
@@ -36,7 +37,7 @@ pub fn add_plan(edit state: State, viewer: Viewer, id: Str, draft: Draft) {
 
   _ = access.department(state, viewer)
   lesson = lessons.from_draft(state, draft)
-  state.plans.insert(id, Private(viewer.id, Plan { lesson }))
+  state.plans.insert(id, Private(viewer.id, Plan { lesson, saved_at: now }))
 }
 
 // The same, for an edit of one's own plan.
@@ -47,18 +48,22 @@ pub spec fn revision_excess(state: State, teacher_id: Str, id: Str, edits: Edits
   lessons.excess_after(state, plan.lesson, edits)
 }
 
-// The plan has the edits and its next revision, and nothing else is different.
+// The plan has the edits and its next revision, and its history has the last one. Nothing else is
+// different, except that its owner's history may have lost revisions.
 pub spec fn is_revised(after: State, before: State, id: Str, edits: Edits) -> Bool {
-  after.changed_only_plan(before, id)
-    and after.plans.row(id)?.owner == before.plans.row(id)?.owner
+  identical(after, State { ..before, plans: after.plans, history: after.history })
+    and after.plans.differs_only_at(before.plans, id)
+    and before.plans.row(id)?.owner is some(owner)
+    and after.plans.row(id)?.owner == owner
     and before.plan_at(id) is some(earlier)
+    and history.has_added(after, before, owner, id, earlier)
     and after.plan_at(id) is some(later)
     and lessons.has_edits(later.lesson, earlier.lesson, edits)
     and later.revision == earlier.revision + 1
     and later.credit == earlier.credit
 }
 
-pub fn revise(edit state: State, viewer: Viewer, id: Str, edits: Edits) {
+pub fn revise(edit state: State, viewer: Viewer, id: Str, edits: Edits, stamp: Stamp) {
   spec excess = revision_excess(old state, viewer.id, id, edits)
   claim succeeds == (excess == 0)
   claim if excess is some(minutes) and minutes != 0 {
@@ -71,7 +76,9 @@ pub fn revise(edit state: State, viewer: Viewer, id: Str, edits: Edits) {
   plan = access.own_plan(state, viewer, id)
   _ = access.department(state, viewer)
   lesson = lessons.edited(state, plan.lesson, edits)
-  state.plans.put(id, Private(viewer.id, Plan { ..plan, lesson, revision: plan.revision + 1 }))
+  revised = Plan { ..plan, lesson, revision: plan.revision + 1, saved_at: stamp.time }
+  state.plans.put(id, Private(viewer.id, revised))
+  history.keep(edit state, viewer, id, plan, stamp)
 }
 
 pub fn delete_plan(edit state: State, viewer: Viewer, id: Str) {
@@ -79,6 +86,16 @@ pub fn delete_plan(edit state: State, viewer: Viewer, id: Str) {
   claim if succeeds { state.plans.row(id) is none }
   claim state.plans.differs_only_at((old state).plans, id)
   claim state.shares.differs_only_at((old state).shares, (viewer.id, id))
+
+  // Its history goes with it, and no other plan's does.
+  claim every key: RevisionKey {
+    state.history.row(key)
+      == if succeeds and key.0 == viewer.id and key.1 == id {
+        none
+      } else {
+        (old state).history.row(key)
+      }
+  }
 
   // Nobody loses a loan, and only one whose copy this was can change.
   claim every borrower: Text, original: Text {
@@ -95,6 +112,7 @@ pub fn delete_plan(edit state: State, viewer: Viewer, id: Str) {
   }
 
   state.shares.remove((viewer.id, id))
+  _ = state.history.remove_range(:under((viewer.id, id)))
   state.plans.remove(id)
 }
 

@@ -5,7 +5,7 @@ import ./access { Viewer }
 import ../lessons { Edits }
 import ../timeline { Misfit }
 import ./changes
-import ./state { Credit, Loan, Plan, State }
+import ./state { Credit, Loan, Plan, Stamp, State }
 
 // The excess that a borrower's edit is judged by, or none if it's refused for another reason. A
 // first edit starts from the original, which has to be shared with them, and later ones from their
@@ -52,7 +52,14 @@ pub spec fn is_forked(
 
 // Applies the edits to the viewer's copy of the plan `id`. If they have none yet, it's made under
 // `new_id`.
-pub fn edit_borrowed(edit state: State, viewer: Viewer, id: Str, new_id: Str, edits: Edits) {
+pub fn edit_borrowed(
+  edit state: State,
+  viewer: Viewer,
+  id: Str,
+  new_id: Str,
+  edits: Edits,
+  stamp: Stamp,
+) {
   spec excess = edit_excess(old state, viewer.id, id, edits)
   claim succeeds == (excess == 0)
   claim if excess is some(minutes) and minutes != 0 {
@@ -76,13 +83,13 @@ pub fn edit_borrowed(edit state: State, viewer: Viewer, id: Str, new_id: Str, ed
   }
 
   if access.loan(state, viewer, id).fork is some(fork) {
-    return changes.revise(edit state, viewer, fork, edits)
+    return changes.revise(edit state, viewer, fork, edits, stamp)
   }
 
   original = access.find_plan(state, viewer, id)
     else fail error.conflict("That plan is no longer shared with you.", code: "withdrawn")
   lesson = lessons.edited(state, original.plan.lesson, edits)
   credit = Credit { plan: id, author: original.owner, revision: original.plan.revision }
-  state.plans.insert(new_id, Private(viewer.id, Plan { lesson, credit }))
+  state.plans.insert(new_id, Private(viewer.id, Plan { lesson, credit, saved_at: stamp.time }))
   state.loans.put((viewer.id, id), Loan { fork: new_id })
 }

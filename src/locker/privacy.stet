@@ -4,21 +4,33 @@ import error
 import ./access { Viewer, Visible, may_see }
 import ./changes
 import ./forks
-import ./state { Loan, State }
+import ./history
+import ./state { Loan, Plan, Stamp, State }
 import ../lessons { Draft, Edits }
 import ../timeline { Misfit }
 
 // The two states may differ in any way, but for the school's public tables, this teacher's loans
-// and the plans that they may see. So a plan that's hidden in one may be missing from the other.
+// and history, and the plans that they may see. So a plan that's hidden in one may be missing from
+// the other.
 pub spec fn looks_same(one: State, other: State, teacher_id: Str) -> Bool {
   identical(one.periods, other.periods)
     and identical(one.departments, other.departments)
     and identical(one.teachers, other.teachers)
+    and has_same_history(one, other, teacher_id)
     and every id: Text {
       one.loans.row((teacher_id, id)) == other.loans.row((teacher_id, id))
         and may_see(one, teacher_id, id) == may_see(other, teacher_id, id)
         and (not may_see(one, teacher_id, id) or has_same_plan(one, other, id))
     }
+}
+
+spec fn has_same_history(one: State, other: State, teacher_id: Str) -> Bool {
+  every id: Text, number: Int {
+    identical(
+      one.history.row((teacher_id, id, number)),
+      other.history.row((teacher_id, id, number)),
+    )
+  }
 }
 
 spec fn has_same_plan(one: State, other: State, id: Str) -> Bool {
@@ -33,6 +45,8 @@ pub type Call =
   | find_plan
   | plan
   | loan
+  | revision(Int)
+  | revisions
   | add_plan(Draft)
   | revise(Edits)
   | delete_plan
@@ -42,28 +56,50 @@ pub type Call =
   | edit_borrowed(Edits)
   | give_back
 
-type Outcome = plan(Visible?) | loan(Loan) | done | misfit(Misfit) | refused(error.Error)
+type Outcome =
+  | plan(Visible?)
+  | loan(Loan)
+  | revisions(List<Plan>)
+  | done
+  | misfit(Misfit)
+  | refused(error.Error)
 
-fn make_call(edit state: State, viewer: Viewer, call: Call, id: Str, new_id: Str) -> Outcome {
+fn make_call(
+  edit state: State,
+  viewer: Viewer,
+  call: Call,
+  id: Str,
+  new_id: Str,
+  stamp: Stamp,
+) -> Outcome {
   match call {
     :find_plan => return :plan(access.find_plan(state, viewer, id))
     :plan => return :plan(access.plan(state, viewer, id))
     :loan => return :loan(access.loan(state, viewer, id))
-    :add_plan(draft) => changes.add_plan(edit state, viewer, new_id, draft)
-    :revise(edits) => changes.revise(edit state, viewer, id, edits)
+    :revision(number) => return :revisions([history.revision(state, viewer, id, number)])
+    :revisions => return :revisions(history.revisions(state, viewer, id))
+    :add_plan(draft) => changes.add_plan(edit state, viewer, new_id, draft, stamp.time)
+    :revise(edits) => changes.revise(edit state, viewer, id, edits, stamp)
     :delete_plan => changes.delete_plan(edit state, viewer, id)
     :share => changes.share(edit state, viewer, id)
     :withdraw => changes.withdraw(edit state, viewer, id)
     :borrow => changes.borrow(edit state, viewer, id)
-    :edit_borrowed(edits) => forks.edit_borrowed(edit state, viewer, id, new_id, edits)
+    :edit_borrowed(edits) => forks.edit_borrowed(edit state, viewer, id, new_id, edits, stamp)
     :give_back => changes.give_back(edit state, viewer, id)
   }
 
   :done
 }
 
-fn outcome_of(edit state: State, viewer: Viewer, call: Call, id: Str, new_id: Str) -> Outcome {
-  make_call(edit state, viewer, call, id, new_id) catch failure {
+fn outcome_of(
+  edit state: State,
+  viewer: Viewer,
+  call: Call,
+  id: Str,
+  new_id: Str,
+  stamp: Stamp,
+) -> Outcome {
+  make_call(edit state, viewer, call, id, new_id, stamp) catch failure {
     match failure {
       Misfit(misfit) => :misfit(misfit)
       error.Error(refusal) => :refused(refusal)
@@ -79,12 +115,13 @@ pub fn hidden_rows_change_no_outcome(
   call: Call,
   id: Str,
   new_id: Str,
+  stamp: Stamp,
 ) -> ProofOnly<Bool> fails nothing {
   claim result
 
   spec were_alike = looks_same(one, other, viewer.id)
-  first = outcome_of(edit one, viewer, call, id, new_id)
-  second = outcome_of(edit other, viewer, call, id, new_id)
+  first = outcome_of(edit one, viewer, call, id, new_id, stamp)
+  second = outcome_of(edit other, viewer, call, id, new_id, stamp)
   proof_only(not were_alike or identical(first, second))
 }
 
@@ -97,12 +134,13 @@ pub fn no_call_uncovers_a_row(
   call: Call,
   id: Str,
   new_id: Str,
+  stamp: Stamp,
 ) -> ProofOnly<Bool> fails nothing {
   claim result
 
   spec were_alike = one.is_valid() and other.is_valid() and looks_same(one, other, viewer.id)
-  _ = outcome_of(edit one, viewer, call, id, new_id)
-  _ = outcome_of(edit other, viewer, call, id, new_id)
+  _ = outcome_of(edit one, viewer, call, id, new_id, stamp)
+  _ = outcome_of(edit other, viewer, call, id, new_id, stamp)
   proof_only(not were_alike or looks_same(one, other, viewer.id))
 }
 
@@ -120,7 +158,8 @@ spec fn is_meant_to_show(
     :share => state.teachers.row(onlooker)?.department == state.teachers.row(teacher_id)?.department
     :edit_borrowed(_) =>
       state.loans.row((teacher_id, id))?.fork is some(fork) and may_see(state, onlooker, fork)
-    :find_plan | :plan | :loan | :add_plan(_) | :borrow | :give_back => false
+    :find_plan | :plan | :loan | :revision(_) | :revisions | :add_plan(_) | :borrow | :give_back =>
+      false
   }
 }
 
@@ -132,12 +171,13 @@ pub fn private_work_goes_unnoticed(
   call: Call,
   id: Str,
   new_id: Str,
+  stamp: Stamp,
   onlooker: Str,
 ) -> ProofOnly<Bool> fails nothing {
   claim result
 
   spec before = state
-  _ = outcome_of(edit state, viewer, call, id, new_id)
+  _ = outcome_of(edit state, viewer, call, id, new_id, stamp)
   proof_only(
     if before.is_valid() and onlooker != viewer.id {
       is_meant_to_show(before, viewer.id, call, id, onlooker) or looks_same(before, state, onlooker)

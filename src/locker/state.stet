@@ -11,6 +11,9 @@ pub const admin_role = 1
 const max_plans_per_teacher = 2_000
 const max_loans_per_teacher = 2_000
 
+// This counts earlier revisions, and not the current one.
+internal const max_revisions_per_plan = 20
+
 pub type Name = Text
   where not unicode.trim(it).is_empty() and it.char_count() <= 100, "must have 1 to 100 characters"
 
@@ -44,13 +47,31 @@ pub data Lesson { title: Title, period: Text, timeline: Timeline }
 // What a fork was made from. It has none of that plan's words, which may later be made private.
 pub data Credit { plan: Text, author: Text, revision: Int }
 
-pub data Plan { lesson: Lesson, revision: Int = 1, credit: Credit? = none }
+// `saved_at` is none for a revision that was saved before histories were kept.
+pub data Plan {
+  lesson: Lesson,
+  revision: Int = 1,
+  credit: Credit? = none,
+  saved_at: Moment? = none,
+}
 
 pub data PlanIndexes { owner: store.Index<Text> }
 
 pub PlanIndexes is store.Indexes<Text, Private<Plan>> {
   fn add_keys(edit self, _id: Text, stored: Private<Plan>) { @owner.add(stored.owner) }
 }
+
+// When a change is made. A later one's `order` sorts after this one's, even if the clock hasn't
+// moved or has been set back.
+pub data Stamp { time: Moment, order: Text }
+
+pub fn stamp_for(edit tx: Tx) -> Stamp { Stamp { time: tx.now, order: tx.new_id() } }
+
+// A plan as it was until an edit, and the `order` of that edit's stamp.
+pub data Replaced { plan: Plan, order: Text }
+
+// An owner's id, a plan's id and a revision.
+pub type RevisionKey = (Text, Text, Int)
 
 // An owner's id and a plan's id.
 pub type ShareKey = (Text, Text)
@@ -70,8 +91,9 @@ pub type State {
   pub departments: store.Table<Text, Department, store.InMemory, DepartmentIndexes> = store.Table(),
   pub teachers: store.Table<Text, Teacher> = store.Table(),
 
-  // Code outside this folder can only read these three through functions that take a Viewer.
+  // Code outside this folder can only read these four through functions that take a Viewer.
   internal plans: store.Table<Text, Private<Plan>, store.InMemory, PlanIndexes> = store.Table(),
+  internal history: store.Table<RevisionKey, Replaced> = store.Table(),
 
   // The department that each shared plan is shared with. This is apart from `plans`, so that moving
   // a teacher can withdraw their plans without the right to change them.
@@ -162,7 +184,7 @@ pub State is saved_state.Stored {
 
   fn rules(before: State, after: State, edit tx: Tx) {
     // A new table won't compile until it's listed here.
-    State { periods, departments, teachers, plans, shares, loans } = after
+    State { periods, departments, teachers, plans, history, shares, loans } = after
     is_admin = tx.role >= admin_role
 
     admin_sets_periods = periods.all_changes(before.periods, (_, _, _) => is_admin)
@@ -238,6 +260,10 @@ pub State is saved_state.Stored {
     kept_revisions_count =
       tx.keeps_rule("a plan's revision goes up by one with each edit", revisions_count)
     proved require kept_revisions_count
+
+    own_history = history.all_changes(before.history, ((owner, _, _), _, _) => owner == tx.user_id)
+    kept_own_history = tx.keeps_rule("only its owner changes a history", own_history)
+    proved require kept_own_history
 
     one_fork = plans.all_changes(before.plans, (id, was, now) => {
       if was is none and now is some(stored) and opened(stored).credit is some(credit) {

@@ -23,6 +23,10 @@ fn school() -> State {
   state.loans.insert(("bo", "cells"), Loan {})
   state.loans.insert(("bo", "draft"), Loan { fork: "fork" })
   state.plans.insert("fork", fork_of("draft"))
+
+  // Ann's "edited" is at its second revision.
+  state.plans.insert("edited", Private("ann", Plan { ..plan_lasting(50), revision: 2 }))
+  state.history.insert(("ann", "edited", 1), Replaced { plan: plan_lasting(50), order: "a" })
   state
 }
 
@@ -153,6 +157,11 @@ test "a plan's revision goes up by one with each edit" {
   expect is_allowed("ann", state => state.plans.put("cells", Private("ann", plan)))
     == (revision == 2)
   expect is_allowed("ann", state => state.plans.put("new", Private("ann", plan))) == (revision == 1)
+}
+
+test "only its owner changes a history" {
+  user = each("ann", "bo", "head", "")
+  expect is_allowed(user, state => state.history.remove(("ann", "edited", 1))) == (user == "ann")
 }
 
 fn add_fork(edit state: State, original: Str, author: Str, revision: Int = 1) {

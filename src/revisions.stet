@@ -1,0 +1,65 @@
+// The history of a teacher's own plan.
+import json { Json }
+import server/http { Request, SignedIn }
+import server/verbs { Verbs }
+import ./locker/access
+import ./locker/history
+import ./paging { Listing, Wanted }
+import ./locker/state { database, Plan, State }
+import ./timeline { Activity }
+
+pub fn add_routes(edit router: http.Router<Text>) {
+  router.read("GET /plans/:id/revisions", list)
+  router.read("GET /plans/:id/revisions/:n", show)
+}
+
+data RevisionView {
+  revision: Int,
+  title: Text,
+  period: Text,
+  minutes: Int,
+  fits_period: Bool,
+  saved_at: Moment?,
+  activities: List<Activity>?? = none,  // Lists leave these out, and don't send a null.
+}
+
+RevisionView is Json { writes_null = true }
+
+fn summary(state: State, plan: Plan) -> RevisionView {
+  RevisionView {
+    revision: plan.revision,
+    title: plan.lesson.title,
+    period: plan.lesson.period,
+    minutes: plan.lesson.timeline.period_minutes,
+    fits_period: state.fits_period(plan.lesson),
+    saved_at: plan.saved_at,
+  }
+}
+
+fn list(
+  caller: SignedIn<Text>,
+  request: Request,
+  id: Str,
+  wanted: Wanted,
+) -> Listing<RevisionView> {
+  database.read(request, state => {
+    kept = history.revisions(state, access.viewer_for(caller), id)
+    page(id, kept.map(plan => summary(state, plan)), wanted)
+  })
+}
+
+// The store can't page a history, since its current revision is in another table. A cursor is the
+// plan's id and the last revision shown. As in other lists, anything else gets the first page.
+fn page(id: Str, all: [RevisionView], wanted: Wanted) -> Listing<RevisionView> {
+  last_shown = wanted.from.strip_prefix("{id}-")?.to_int()
+  left = all.filter(item => last_shown is not some(last) or item.revision < last)
+  if left.size <= wanted.limit { return Listing { items: left, next: none } }
+  Listing { items: left[..wanted.limit], next: "{id}-{left[wanted.limit - 1].revision}" }
+}
+
+fn show(caller: SignedIn<Text>, request: Request, id: Str, n: Int) -> RevisionView {
+  database.read(request, state => {
+    plan = history.revision(state, access.viewer_for(caller), id, n)
+    RevisionView { ..summary(state, plan), activities: some(plan.lesson.timeline.activities) }
+  })
+}

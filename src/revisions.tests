@@ -1,0 +1,104 @@
+import time
+import server/scenarios { TestClient, checkpoint, move_clock, power_loss, start, stored_rows }
+import ./helpers { down_from, period_json, plan_json, retimed, revisions_of, with_school }
+
+fn edit_times(teacher: TestClient, id: Str, count: Int) {
+  for i in 1..=count {
+    expect teacher.patch("/plans/{id}", "\{\"title\":\"v{i}\"}").status() == 200
+  }
+}
+
+test "each revision reads as it was saved, and says when that was" with scenarios {
+  with_school(school => {
+    (ann, began) = (school.ann, checkpoint().at)
+    first = ann.post("/plans", plan_json("Cells", school.single, [10, 40]))
+    path = "/plans/{first.text_at("id")}"
+    move_clock(1h)
+    second = ann.patch(path, plan_json("Cells 2", school.double, [100]))
+    move_clock(1h)
+    third = ann.patch(path, retimed([50, 50]))
+    power_loss()
+    start([])
+
+    list = ann.get("{path}/revisions")
+    expect list.int_at("items.size") == 3 and not list.contains("activities")
+    for hours, saved in [first, second, third] {
+      (kept, item) = (ann.get("{path}/revisions/{hours + 1}"), "items.{2 - hours}")
+      expect kept.json_at("activities") == saved.json_at("activities")
+      for field in ["revision", "title", "period", "minutes", "fits_period"] {
+        expect kept.json_at(field) == saved.json_at(field)
+        expect list.json_at("{item}.{field}") == saved.json_at(field)
+      }
+
+      saved_at = kept.text_at("saved_at")
+      expect saved_at.ends_with("Z") and list.text_at("{item}.saved_at") == saved_at
+      expect time.parse(saved_at) is some(at)
+        and 0s <= at - (Moment.from_ms(began) + 1h * hours) < 1s
+    }
+
+    expect school.head.put("/periods/{school.single}", period_json("Single", 45)).status() == 200
+    oldest = ann.get("{path}/revisions/1")
+    expect oldest.json_at("fits_period") == "false" and oldest.int_at("minutes") == 50
+    for n in ["0", "-1", "4", "one"] { expect ann.get("{path}/revisions/{n}").status() == 404 }
+  })
+}
+
+test "only its owner reads a plan's history" with scenarios {
+  with_school(school => {
+    (lent, private) = (school.lend_plan("Cells"), school.write_plan(school.ann, "Exam"))
+    for id in [lent, private] { edit_times(school.ann, id, 1) }
+    for route in ["revisions", "revisions/1", "revisions/2", "revisions/9"] {
+      refusal = school.bo.get("/plans/{lent}/{route}")
+      expect refusal.status() == 403 and refusal.text_at("error") == "not_yours"
+      missing = school.bo.get("/plans/nothing/{route}")
+      expect missing.status() == 404
+      for (other, id) in [(school.cy, lent), (school.head, lent), (school.bo, private)] {
+        expect other.get("/plans/{id}/{route}").body == missing.body
+      }
+    }
+  })
+}
+
+test "a history's pages have each revision once, even if the plan is edited meanwhile"
+    with scenarios {
+  with_school(school => {
+    ann = school.ann
+    (id, other) = (school.write_plan(ann, "Cells"), school.write_plan(ann, "Enzymes"))
+    for plan in [id, other] { edit_times(ann, plan, 3) }
+    for limit in 1..=5 { expect revisions_of(ann, id, limit) == [4, 3, 2, 1] }
+
+    cursor = ann.get("/plans/{id}/revisions?limit=1").text_at("next")
+    edit_times(ann, id, 1)
+    rest = ann.get("/plans/{id}/revisions?limit=3&from={cursor}")
+    expect rest.int_at("items.0.revision") == 3 and rest.json_at("next") == "null"
+    for from in [cursor, "2", "nonsense"] {
+      expect ann.get("/plans/{other}/revisions?from={from}").int_at("items.size") == 4
+    }
+  })
+}
+
+test "a plan keeps 20 earlier revisions" with scenarios {
+  with_school(school => {
+    (ann, id) = (school.ann, school.write_plan(school.ann, "Cells"))
+    edit_times(ann, id, 20)
+    expect revisions_of(ann, id) == down_from(21, 1)
+    edit_times(ann, id, 1)
+    expect revisions_of(ann, id) == down_from(22, 2)
+    expect ann.get("/plans/{id}/revisions/1").status() == 404
+  })
+}
+
+test "a fork has only its own history, and deleting a plan deletes its history" with scenarios {
+  with_school(school => {
+    (ann, bo, id) = (school.ann, school.bo, school.lend_plan("Cells"))
+    edit_times(ann, id, 2)
+    fork = bo.patch("/borrowed/{id}", `{"title":"Mine"}`).text_at("plan.id")
+    expect revisions_of(bo, fork) == [1]
+    expect bo.patch("/borrowed/{id}", retimed([50])).status() == 200
+
+    expect stored_rows("history").size == 3
+    expect ann.delete("/plans/{id}").status() == 204
+    expect stored_rows("history").size == 1 and revisions_of(bo, fork) == [2, 1]
+    expect bo.get("/plans/{fork}/revisions/1").text_at("title") == "Mine"
+  })
+}
