@@ -102,3 +102,44 @@ test "a fork has only its own history, and deleting a plan deletes its history" 
     expect bo.get("/plans/{fork}/revisions/1").text_at("title") == "Mine"
   })
 }
+
+test "a teacher keeps 2,000 earlier revisions, and loses the one replaced longest ago"
+    with scenarios {
+  set_time_limit(5m)
+  with_school(school => {
+    (ann, bo) = (school.ann, school.bo)
+    bos = school.write_plan(bo, "Enzymes")
+    edit_times(bo, bos, 1)
+
+    // "Second" is replaced second, though it has the lower id, and by the clock it's earlier.
+    (second, first) = (school.write_plan(ann, "Second"), school.write_plan(ann, "First"))
+    edit_times(ann, first, 1)
+    move_clock(-1h)
+    edit_times(ann, second, 18)
+    edit_times(ann, first, 1)
+    full = List.filled_by(99, _ => school.write_plan(ann, "Full"))
+    for id in full { edit_times(ann, id, 20) }
+    power_loss()
+    start([])
+
+    // She's at the limit, but a plan that's at its own makes room for itself.
+    edit_times(ann, full[0], 1)
+    expect revisions_of(ann, full[0]) == down_from(22, 2) and revisions_of(ann, first) == [3, 2, 1]
+
+    // Nor does an edit of Bo's, or one that's refused, cost her anything.
+    edit_times(bo, bos, 1)
+    expect ann.patch("/plans/{second}", retimed([1])).status() == 422
+    expect revisions_of(ann, first) == [3, 2, 1]
+
+    edit_times(ann, second, 1)
+    expect revisions_of(ann, first) == [3, 2] and revisions_of(ann, second) == down_from(20, 1)
+    edit_times(ann, second, 1)
+    expect revisions_of(ann, first) == [3, 2] and revisions_of(ann, second) == down_from(21, 2)
+
+    // Deleting a plan makes room.
+    expect ann.delete("/plans/{full[1]}").status() == 204
+    edit_times(ann, first, 1)
+    expect revisions_of(ann, first) == [4, 3, 2] and revisions_of(ann, second) == down_from(21, 2)
+    expect revisions_of(bo, bos) == [3, 2, 1]
+  })
+}

@@ -1,7 +1,9 @@
 // The earlier revisions of each plan, which only its owner may read.
 import error
 import ./access { Viewer }
-import ./state { max_revisions_per_plan, Plan, Replaced, RevisionKey, Stamp, State }
+import ./state {
+  max_revisions_per_plan, max_revisions_per_teacher, Plan, Replaced, RevisionKey, Stamp, State,
+}
 
 // The plan as it was at that revision, if it's the teacher's and that one is current or still kept.
 pub spec fn revision_at(state: State, teacher_id: Str, id: Str, number: Int) -> Plan? {
@@ -48,5 +50,17 @@ pub spec fn has_added(after: State, before: State, owner: Str, id: Str, plan: Pl
 // Adds the revision that an edit replaces to its plan's history.
 internal fn keep(edit state: State, viewer: Viewer, id: Str, take plan: Plan, stamp: Stamp) {
   state.history.remove((viewer.id, id, plan.revision - max_revisions_per_plan))
+
+  // This comes second, since the plan's own limit may have just made room.
+  if state.history.count_under(viewer.id) >= max_revisions_per_teacher {
+    state.history.remove(replaced_longest_ago(state, viewer))
+  }
+
   state.history.insert((viewer.id, id, plan.revision), Replaced { plan, order: stamp.order })
+}
+
+fn replaced_longest_ago(state: State, viewer: Viewer) -> RevisionKey {
+  [oldest] = state.history.all_by(it => it.age).under(viewer.id).limit(1).keys()
+    else panic("a full history isn't empty")
+  oldest
 }

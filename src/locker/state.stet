@@ -11,8 +11,9 @@ pub const admin_role = 1
 const max_plans_per_teacher = 2_000
 const max_loans_per_teacher = 2_000
 
-// This counts earlier revisions, and not the current one.
+// These count earlier revisions, and not the current ones.
 internal const max_revisions_per_plan = 20
+internal const max_revisions_per_teacher = 2_000
 
 pub type Name = Text
   where not unicode.trim(it).is_empty() and it.char_count() <= 100, "must have 1 to 100 characters"
@@ -73,6 +74,13 @@ pub data Replaced { plan: Plan, order: Text }
 // An owner's id, a plan's id and a revision.
 pub type RevisionKey = (Text, Text, Int)
 
+// By owner, and then from the revision that was replaced longest ago.
+pub data HistoryIndexes { age: store.Index<(Text, Text)> }
+
+pub HistoryIndexes is store.Indexes<RevisionKey, Replaced> {
+  fn add_keys(edit self, key: RevisionKey, replaced: Replaced) { @age.add((key.0, replaced.order)) }
+}
+
 // An owner's id and a plan's id.
 pub type ShareKey = (Text, Text)
 
@@ -93,7 +101,8 @@ pub type State {
 
   // Code outside this folder can only read these four through functions that take a Viewer.
   internal plans: store.Table<Text, Private<Plan>, store.InMemory, PlanIndexes> = store.Table(),
-  internal history: store.Table<RevisionKey, Replaced> = store.Table(),
+  internal history: store.Table<RevisionKey, Replaced, store.InMemory, HistoryIndexes> =
+    store.Table(),
 
   // The department that each shared plan is shared with. This is apart from `plans`, so that moving
   // a teacher can withdraw their plans without the right to change them.
