@@ -274,6 +274,36 @@ pub State is saved_state.Stored {
     kept_own_history = tx.keeps_rule("only its owner changes a history", own_history)
     proved require kept_own_history
 
+    history_is_true = history.all_changes(before.history, ((owner, id, number), was, now) => {
+      now is not some(replaced)
+        or (was is none
+          and before.plans.get(id) is some(stored)
+          and stored.owner == owner
+          and opened(stored) == replaced.plan
+          and replaced.plan.revision == number)
+    })
+
+    kept_history_is_true =
+      tx.keeps_rule("a kept revision is the plan as it was, and never changes", history_is_true)
+    proved require kept_history_is_true
+
+    history_follows = plans.all_changes(before.plans, (id, was, now) => match (was, now) {
+      (some(earlier), some(_)) => history.has((earlier.owner, id, opened(earlier).revision))
+      (some(earlier), none) => history.count_under((earlier.owner, id)) == 0
+      (none, _) => true
+    })
+
+    kept_history_follows =
+      tx.keeps_rule("an edit adds to a plan's history, and a deletion deletes it", history_follows)
+    proved require kept_history_follows
+
+    saves_are_dated = plans.all_changes(before.plans, (_, _, now) => {
+      now is not some(stored) or opened(stored).saved_at == tx.now
+    })
+
+    kept_saves_are_dated = tx.keeps_rule("a revision says when it was saved", saves_are_dated)
+    proved require kept_saves_are_dated
+
     one_fork = plans.all_changes(before.plans, (id, was, now) => {
       if was is none and now is some(stored) and opened(stored).credit is some(credit) {
         key = (stored.owner, credit.plan)
@@ -302,6 +332,13 @@ pub State is saved_state.Stored {
     if not tx.skips_proof {
       proved require if before.is_valid() { after.is_valid() }
     }
+
+    histories_are_limited = history.all_changes(before.history, ((owner, id, _), _, _) => {
+      history.count_under((owner, id)) <= max_revisions_per_plan
+        and history.count_under(owner) <= max_revisions_per_teacher
+    })
+
+    tx.guard_rule("histories are limited", histories_are_limited)
 
     // A request can break these, and then gets 409 and the message.
     tx.guard_rule(

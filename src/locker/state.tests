@@ -4,7 +4,7 @@ import ../timeline { Activity }
 
 fn plan_lasting(minutes: PeriodMinutes, period: Str = "single") -> Plan {
   timeline = Timeline(minutes, [Activity { title: "Lab", minutes }]) catch _ { panic("it fits") }
-  Plan { lesson: Lesson { title: "Cells", period, timeline } }
+  Plan { lesson: Lesson { title: "Cells", period, timeline }, saved_at: Moment.epoch() }
 }
 
 fn school() -> State {
@@ -34,14 +34,23 @@ fn fork_of(plan: Str, author: Str = "ann", revision: Int = 1) -> Private<Plan> {
   Private("bo", Plan { ..plan_lasting(50), credit: Credit { plan, author, revision } })
 }
 
-// Returns whether the rules let `user` make this edit to `school()`. "head" is the administrator.
-fn is_allowed(user: Str, make_edit: fn(edit State)) -> Bool {
-  before = school()
+// Returns whether the rules let `user` make this edit. "head" is the administrator.
+fn is_allowed(user: Str, make_edit: fn(edit State), before: State = school()) -> Bool {
   role = if user == "head" { admin_role } else { 0 }
   var after = copy before, tx = saved_state.fake_tx(user, Moment.epoch(), role)
   make_edit(edit after)
   saved_state.run_rules(before, after, edit tx)
   tx.broken_rule is none
+}
+
+// Saves a plan, and keeps any revision that it replaces, as the rules on histories ask.
+fn save(edit state: State, id: Str, take stored: Private<Plan>) {
+  if state.plans.get(id) is some(earlier) {
+    plan = opened(earlier)
+    state.history.insert((earlier.owner, id, plan.revision), Replaced { plan, order: "b" })
+  }
+
+  state.plans.put(id, stored)
 }
 
 test "only an administrator sets periods" {
@@ -76,15 +85,15 @@ test "only its owner changes a plan" {
   user = each("ann", "bo", "head", "")
   revised = Plan { ..plan_lasting(50), revision: 2 }
   (id, plan) = each(("cells", revised), ("new", plan_lasting(50)))
-  expect is_allowed(user, state => state.plans.put(id, Private("ann", plan))) == (user == "ann")
+  expect is_allowed(user, state => save(edit state, id, Private("ann", plan))) == (user == "ann")
   expect is_allowed(user, state => delete_cells(edit state)) == (user == "ann")
-  expect not is_allowed(user, state => state.plans.put("cells", Private("bo", revised)))
+  expect not is_allowed(user, state => save(edit state, "cells", Private("bo", revised)))
 }
 
 test "a plan is saved only if it fills its period" {
   plan = each(plan_lasting(49), plan_lasting(51), plan_lasting(50, "lunch"))
   (id, revision) = each(("cells", 2), ("new", 1))
-  expect not is_allowed("ann", state => state.plans.put(id, Private("ann", Plan {
+  expect not is_allowed("ann", state => save(edit state, id, Private("ann", Plan {
     ..plan,
     revision,
   })))
@@ -143,25 +152,66 @@ test "a plan's credit never changes" {
   kept = Credit { plan: "draft", author: "ann", revision: 1 }
   credit = each(some(kept), none, some(Credit { ..kept, author: "bo" }))
   revised = Private("bo", Plan { ..plan_lasting(50), revision: 2, credit })
-  expect is_allowed("bo", state => state.plans.put("fork", revised)) == (credit == kept)
+  expect is_allowed("bo", state => save(edit state, "fork", revised)) == (credit == kept)
 
   // Nor can a plan be given one later.
   credited = Private("ann", Plan { ..plan_lasting(50), revision: 2, credit })
-  expect is_allowed("ann", state => state.plans.put("cells", credited)) == (credit is none)
+  expect is_allowed("ann", state => save(edit state, "cells", credited)) == (credit is none)
 }
 
 test "a plan's revision goes up by one with each edit" {
   revision = each(0..=3)
   var plan = Plan { ..plan_lasting(50), revision }
   plan.lesson.title = "Cell walls"
-  expect is_allowed("ann", state => state.plans.put("cells", Private("ann", plan)))
+  expect is_allowed("ann", state => save(edit state, "cells", Private("ann", plan)))
     == (revision == 2)
-  expect is_allowed("ann", state => state.plans.put("new", Private("ann", plan))) == (revision == 1)
+  expect is_allowed("ann", state => save(edit state, "new", Private("ann", plan)))
+    == (revision == 1)
 }
 
 test "only its owner changes a history" {
   user = each("ann", "bo", "head", "")
   expect is_allowed(user, state => state.history.remove(("ann", "edited", 1))) == (user == "ann")
+}
+
+test "a kept revision is the plan as it was, and never changes" {
+  was = plan_lasting(50)
+  (number, plan) =
+    each((1, was), (2, was), (1, plan_lasting(50, "lunch")), (1, Plan { ..was, saved_at: none }))
+  kept = Replaced { plan, order: "b" }
+  expect is_allowed("ann", state => state.history.put(("ann", "cells", number), kept))
+    == (number == 1 and plan == was)
+  expect not is_allowed("ann", state => state.history.put(("ann", "edited", 1), kept))
+  expect not is_allowed("bo", state => state.history.put(("bo", "cells", number), kept))
+}
+
+test "an edit adds to a plan's history, and a deletion deletes it" {
+  revised = Private("ann", Plan { ..plan_lasting(50), revision: 2 })
+  expect not is_allowed("ann", state => state.plans.put("cells", revised))
+  expect not is_allowed("ann", state => state.plans.remove("edited"))
+  expect is_allowed("ann", state => {
+    state.plans.remove("edited")
+    state.history.remove(("ann", "edited", 1))
+  })
+}
+
+test "a revision says when it was saved" {
+  saved_at = each(some(Moment.epoch()), some(Moment.epoch() + 1s), none)
+  (id, revision) = each(("cells", 2), ("new", 1))
+  stored = Private("ann", Plan { ..plan_lasting(50), revision, saved_at })
+  expect is_allowed("ann", state => save(edit state, id, stored)) == (saved_at == Moment.epoch())
+}
+
+test "histories are limited" {
+  (id, count) = each(("cells", 19), ("cells", 20), ("other", 1_998), ("other", 1_999))
+  var before = school()  // Ann has one earlier revision already.
+  for i in 0..count {
+    before.history.insert(("ann", id, -i), Replaced { plan: plan_lasting(50), order: "a" })
+  }
+
+  revised = Private("ann", Plan { ..plan_lasting(50), revision: 2 })
+  expect is_allowed("ann", state => save(edit state, "cells", revised), before)
+    == (count is 19 | 1_998)
 }
 
 fn add_fork(edit state: State, original: Str, author: Str, revision: Int = 1) {
