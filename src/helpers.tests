@@ -126,3 +126,32 @@ pub fn revisions_of(teacher: TestClient, id: Str, limit: Int = 50) -> List<Int> 
 }
 
 pub fn down_from(high: Int, low: Int) -> List<Int> { List.filled_by(high - low + 1, i => high - i) }
+
+pub fn activity(title: Str, minutes: Int, notes: Str = "") -> SentActivity {
+  SentActivity { title, minutes, notes }
+}
+
+// Quiz 10, Lab 30 and Recap 10, with these notes for the lab.
+pub fn cells(lab_notes: Str = "") -> List<SentActivity> {
+  [activity("Quiz", 10), activity("Lab", 30, lab_notes), activity("Recap", 10)]
+}
+
+// The body of an edit that sends these activities, and any title or period.
+pub fn edit_json(activities: [SentActivity], title: Str? = none, period: Str? = none) -> Text {
+  json.encode(SentEdit { title, period, activities })
+}
+
+data SentEdit is json.Json { title: Text?, period: Text?, activities: List<SentActivity> }
+
+// Returns the id of "Cells", which has the activities of `cells`. Ann has shared it, and Bo has
+// borrowed it.
+pub fn School.lend_cells(self) -> Text {
+  id = created_id(@ann.post("/plans", edit_json(cells(), "Cells", @single)))
+  expect @ann.put("/plans/{id}/share", "").status() == 204
+  expect @bo.put("/borrowed/{id}", "").status() == 204
+  id
+}
+
+pub fn send_restore(teacher: TestClient, id: Str, revision: Int) -> Reply {
+  teacher.post("/plans/{id}/restore", json.object().put("revision", revision).finish())
+}

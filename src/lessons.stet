@@ -48,6 +48,15 @@ pub fn from_draft(state: State, draft: Draft) -> Lesson {
 pub data Edits { title: Title? = none, period: Text? = none, activities: List<Activity>? = none }
 pub Edits is Json { null_is_none = false }
 
+// The edit that sends all of this lesson.
+pub fn edits_to(lesson: Lesson) -> Edits {
+  claim result.title == lesson.title
+    and result.period == lesson.period
+    and result.activities == lesson.timeline.activities
+
+  Edits { title: lesson.title, period: lesson.period, activities: lesson.timeline.activities }
+}
+
 pub spec fn has_edits(after: Lesson, before: Lesson, edits: Edits) -> Bool {
   after.title == (edits.title else before.title)
     and after.period == (edits.period else before.period)

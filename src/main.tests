@@ -5,7 +5,7 @@ import server/scenarios { anonymous }
 import server/two_worlds
 import ./helpers {
   School, add_department, created_id, hire, log_in, open_school, period_json, plan_json, retimed,
-  id_of, set_department, with_server,
+  id_of, send_restore, set_department, with_server,
 }
 
 // A customer, to these tests, is one department.
@@ -16,6 +16,7 @@ fn set_up_customer(name: Str) -> Customer {
   (teacher, spare) = (hire(head, name, department), log_in(name))
   plan = created_id(teacher.post("/plans", plan_json("Plan of {name}", period, [10, 40])))
   expect teacher.patch("/plans/{plan}", plan_json("Plan of {name}", period, [50])).status() == 200
+  expect send_restore(teacher, plan, 1).status() == 200
   expect teacher.put("/plans/{plan}/share", "").status() == 204
   colleague = hire(head, "{name}-colleague", department)
   expect colleague.put("/borrowed/{plan}", "").status() == 204

@@ -69,7 +69,7 @@ fn edit_plan(caller: SignedIn<Text>, request: Request, id: Str, edits: Edits) ->
   })
 }
 
-fn edit_and_reply(
+pub fn edit_and_reply(
   edit state: State,
   viewer: Viewer,
   id: Str,

@@ -1,16 +1,20 @@
-// The history of a teacher's own plan.
+// The history of a teacher's own plan, and restoring a revision from it.
 import json { Json }
-import server/http { Request, SignedIn }
+import server/http { Request, Response, SignedIn }
 import server/verbs { Verbs }
-import ./locker/access
+import ./locker/access { Viewer }
+import ./locker/changes
 import ./locker/history
+import ./lessons
+import ./plans
 import ./paging { Listing, Wanted }
-import ./locker/state { database, Plan, State }
+import ./locker/state { database, Plan, Stamp, stamp_for, State }
 import ./timeline { Activity }
 
 pub fn add_routes(edit router: http.Router<Text>) {
   router.read("GET /plans/:id/revisions", list)
   router.read("GET /plans/:id/revisions/:n", show)
+  router.write("POST /plans/:id/restore", restore)
 }
 
 data RevisionView {
@@ -62,4 +66,39 @@ fn show(caller: SignedIn<Text>, request: Request, id: Str, n: Int) -> RevisionVi
     plan = history.revision(state, access.viewer_for(caller), id, n)
     RevisionView { ..summary(state, plan), activities: some(plan.lesson.timeline.activities) }
   })
+}
+
+data Restoring is Json { revision: Int }
+
+fn restore(caller: SignedIn<Text>, request: Request, id: Str, wanted: Restoring) -> Response {
+  database.write(request, caller, (state, tx) => {
+    restore_and_reply(edit state, access.writer_for(tx), id, wanted.revision, stamp_for(edit tx))
+  })
+}
+
+fn restore_and_reply(
+  edit state: State,
+  viewer: Viewer,
+  id: Str,
+  number: Int,
+  stamp: Stamp,
+) -> Response {
+  spec kept = history.revision_at(old state, viewer.id, id, number)
+  claim if kept is some(plan) {
+    edits = lessons.edits_to(plan.lesson)
+    excess = changes.revision_excess(old state, viewer.id, id, edits)
+    (succeeds and result.status == 200) == (excess == 0)
+      and if excess == 0 {
+        changes.is_revised(state, old state, id, edits)
+      } else {
+        excess is not some(minutes) or (succeeds and lessons.tells_excess(result, minutes))
+      }
+  } else {
+    fails
+  }
+
+  claim if fails or result.status != 200 { identical(state, old state) }
+
+  lesson = history.revision(state, viewer, id, number).lesson
+  plans.edit_and_reply(edit state, viewer, id, lessons.edits_to(lesson), stamp)
 }

@@ -1,6 +1,10 @@
+import json
 import time
 import server/scenarios { TestClient, checkpoint, move_clock, power_loss, start, stored_rows }
-import ./helpers { down_from, period_json, plan_json, retimed, revisions_of, with_school }
+import ./helpers {
+  activity, cells, down_from, edit_json, id_of, send_restore, period_json, plan_json, retimed,
+  revisions_of, with_school,
+}
 
 fn edit_times(teacher: TestClient, id: Str, count: Int) {
   for i in 1..=count {
@@ -141,5 +145,64 @@ test "a teacher keeps 2,000 earlier revisions, and loses the one replaced longes
     edit_times(ann, first, 1)
     expect revisions_of(ann, first) == [4, 3, 2] and revisions_of(ann, second) == down_from(21, 2)
     expect revisions_of(bo, bos) == [3, 2, 1]
+  })
+}
+
+test "restoring is an edit that sends an earlier revision" with scenarios {
+  with_school(school => {
+    (ann, bo, id) = (school.ann, school.bo, school.lend_cells())
+    expect ann.patch("/plans/{id}", `{"title":"Cells 2"}`).status() == 200
+    expect ann.patch("/plans/{id}", edit_json([activity("Lab", 50)])).status() == 200
+    expect revisions_of(ann, id) == [3, 2, 1]
+
+    restored = send_restore(ann, id, 1)
+    expect restored.status() == 200 and restored.int_at("revision") == 4
+    expect restored.text_at("title") == "Cells" and restored.json_at("shared") == "true"
+    expect restored.json_at("activities") == json.encode(cells())
+    expect bo.get("/borrowed/{id}").json_at("plan") == restored.body
+
+    expect send_restore(bo, id, 1).status() == 403
+      and send_restore(bo, id, 9).text_at("error") == "not_yours"
+    expect send_restore(school.cy, id, 1).status() == 404
+      and send_restore(ann, id, 9).status() == 404
+    for body in [`{}`, `{"revision":"1"}`, `{"revision":1,"title":"New"}`] {
+      expect ann.post("/plans/{id}/restore", body).status() == 400
+    }
+
+    expect revisions_of(ann, id) == [4, 3, 2, 1]
+    expect send_restore(ann, id, 4).int_at("revision") == 5
+  })
+}
+
+test "the oldest revision can be restored, with its period, by the edit that drops it"
+    with scenarios {
+  with_school(school => {
+    (ann, id) = (school.ann, school.lend_cells())
+    expect ann.patch("/plans/{id}", plan_json("Long", school.double, [100])).status() == 200
+    edit_times(ann, id, 19)
+    expect send_restore(ann, id, 1).text_at("period") == school.single
+    expect send_restore(ann, id, 1).status() == 404
+  })
+}
+
+test "a restore is refused as an edit would be, and then changes nothing" with scenarios {
+  with_school(school => {
+    (ann, head, id) = (school.ann, school.head, school.lend_cells())
+    expect head.put("/periods/{school.single}", period_json("Single", 45)).status() == 200
+    expect ann.patch("/plans/{id}", retimed([10, 25, 10])).status() == 200
+    before = (stored_rows("plans"), stored_rows("history"))
+
+    over = send_restore(ann, id, 1)
+    expect over.status() == 422 and over.int_at("minutes_over") == 5
+    list = ann.get("/plans/{id}/revisions")
+    expect list.json_at("items.0.fits_period") == "true"
+    expect list.json_at("items.1.fits_period") == "false"
+
+    expect head.delete("/periods/{school.single}").status() == 204
+    expect send_restore(ann, id, 1).text_at("error") == "no_such_period"
+    expect head.delete("/teachers/{id_of(ann)}/department").status() == 200
+    expect send_restore(ann, id, 1).text_at("error") == "no_department"
+    expect revisions_of(ann, id) == [2, 1]
+    expect (stored_rows("plans"), stored_rows("history")) == before
   })
 }
