@@ -5,6 +5,7 @@ import server/verbs { Verbs }
 import ./locker/access { Viewer, Visible }
 import ./locker/changes
 import ./locker/forks
+import ./locker/updates
 import ./lessons { Edits }
 import ./paging { Listing, Wanted }
 import ./locker/state { database, Loan, Stamp, stamp_for, State }
@@ -22,7 +23,7 @@ pub fn add_routes(edit router: http.Router<Text>) {
 // `withdrawn` doesn't say whether the plan is private or deleted, which only its owner may know.
 type Status = following | forked | withdrawn
 
-data LoanView { id: Text, status: Status, plan: PlanView? }
+data LoanView { id: Text, status: Status, plan: PlanView?, newer: Int? = none }
 LoanView is Json { writes_null = true }
 
 // A loan gives no right of its own, so this looks the plan up as any other reader would.
@@ -35,7 +36,8 @@ fn view(
 ) -> LoanView {
   if loan.fork is some(fork) {
     own_copy = access.find_plan(state, viewer, fork) else panic("deleting a fork resets its loan")
-    return LoanView { id, status: :forked, plan: describe(state, own_copy) }
+    newer = updates.newer(state, viewer, id)
+    return LoanView { id, status: :forked, plan: describe(state, own_copy), newer }
   }
 
   match access.find_plan(state, viewer, id) {

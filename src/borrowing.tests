@@ -38,7 +38,7 @@ test "a borrower sees nothing of a plan once it's out of their reach" with scena
       else => set_department(school.head, id_of(school.bo), school.history)
     }
 
-    withdrawn = "\{\"id\":\"{id}\",\"status\":\"withdrawn\",\"plan\":null}"
+    withdrawn = "\{\"id\":\"{id}\",\"status\":\"withdrawn\",\"plan\":null,\"newer\":null}"
     expect school.bo.get("/borrowed/{id}").body == withdrawn
     expect school.bo.get("/borrowed").json_at("items.0") == withdrawn
     expect school.bo.delete("/borrowed/{id}").status() == 204

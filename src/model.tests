@@ -66,7 +66,7 @@ data ShownPlan is Json {
   activities: List<SentActivity>?,
 }
 
-data ShownLoan is Json { id: Text, status: Text, plan: ShownPlan? }
+data ShownLoan is Json { id: Text, status: Text, plan: ShownPlan?, newer: Int? }
 
 data ModelLesson { title: Text, period: Text, activities: List<SentActivity> }
 
@@ -80,8 +80,8 @@ data ModelPlan {
   is_deleted: Bool = false,
 }
 
-// These are positions in `plans`.
-data ModelLoan { borrower: Who, original: Int, own_copy: Int? = none }
+// `original` and `own_copy` are positions in `plans`.
+data ModelLoan { borrower: Who, original: Int, own_copy: Int? = none, base: ModelPlan? = none }
 
 data ModelPeriod { id: Text, minutes: Int? }  // A period that was removed has no minutes.
 
@@ -150,11 +150,13 @@ fn Model.whole(self, plan: ModelPlan) -> ShownPlan {
 fn Model.shown_loan(self, loan: ModelLoan, describe: fn(ModelPlan) -> ShownPlan) -> ShownLoan {
   original = @plans[loan.original]
   if @live_copy(loan) is some(own) {
-    ShownLoan { id: original.id, status: "forked", plan: describe(@plans[own]) }
+    is_behind = @sees(loan.borrower, original) and loan.base?.revision != original.revision
+    newer = if is_behind { original.revision } else { none }
+    ShownLoan { id: original.id, status: "forked", plan: describe(@plans[own]), newer }
   } else if @sees(loan.borrower, original) {
-    ShownLoan { id: original.id, status: "following", plan: describe(original) }
+    ShownLoan { id: original.id, status: "following", plan: describe(original), newer: none }
   } else {
-    ShownLoan { id: original.id, status: "withdrawn", plan: none }
+    ShownLoan { id: original.id, status: "withdrawn", plan: none, newer: none }
   }
 }
 
@@ -264,6 +266,7 @@ fn Model.edit_borrowed(edit self, teacher: TestClient, who: Who, at: Int, parts:
     author = @people[Int(original.owner)]
     credit = ShownCredit { plan: original.id, author, revision: original.revision }
     @loans[loan].own_copy = @plans.size
+    @loans[loan].base = original
     @plans.push(ModelPlan { id: reply.text_at("plan.id"), owner: who, lesson, credit })
   }
 

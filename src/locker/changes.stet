@@ -37,7 +37,7 @@ pub fn add_plan(edit state: State, viewer: Viewer, id: Str, draft: Draft, now: M
 
   _ = access.department(state, viewer)
   lesson = lessons.from_draft(state, draft)
-  state.plans.insert(id, Private(viewer.id, Plan { lesson, saved_at: now }))
+  state.plans.insert(id, Private(viewer.id, Plan { lesson: Frozen.of(lesson), saved_at: now }))
 }
 
 // The same, for an edit of one's own plan.
@@ -76,7 +76,13 @@ pub fn revise(edit state: State, viewer: Viewer, id: Str, edits: Edits, stamp: S
   plan = access.own_plan(state, viewer, id)
   _ = access.department(state, viewer)
   lesson = lessons.edited(state, plan.lesson, edits)
-  revised = Plan { ..plan, lesson, revision: plan.revision + 1, saved_at: stamp.time }
+  revised = Plan {
+    ..plan,
+    lesson: Frozen.of(lesson),
+    revision: plan.revision + 1,
+    saved_at: stamp.time,
+  }
+
   state.plans.put(id, Private(viewer.id, revised))
   history.keep(edit state, viewer, id, plan, stamp)
 }

@@ -5,7 +5,7 @@ import ./access { Viewer }
 import ../lessons { Edits }
 import ../timeline { Misfit }
 import ./changes
-import ./state { Credit, Loan, Plan, Stamp, State }
+import ./state { Base, Credit, Loan, Plan, Stamp, State }
 
 // The excess that a borrower's edit is judged by, or none if it's refused for another reason. A
 // first edit starts from the original, which has to be shared with them, and later ones from their
@@ -27,7 +27,7 @@ pub spec fn fork_of(state: State, teacher_id: Str, id: Str) -> Text? {
 }
 
 // The teacher has a new copy of the plan `id`, with the edits and a credit, and their loan leads to
-// it. Nothing else is different.
+// it and has the original as its base. Nothing else is different.
 pub spec fn is_forked(
   after: State,
   before: State,
@@ -44,6 +44,8 @@ pub spec fn is_forked(
     and after.plans.row(new_id)?.owner == teacher_id
     and before.plans.row(id)?.owner is some(author)
     and before.plan_at(id) is some(original)
+    and after.loans.row((teacher_id, id))?.base
+      == Base { revision: original.revision, lesson: original.lesson }
     and after.plan_at(new_id) is some(made)
     and lessons.has_edits(made.lesson, original.lesson, edits)
     and made.revision == 1
@@ -90,6 +92,12 @@ pub fn edit_borrowed(
     else fail error.conflict("That plan is no longer shared with you.", code: "withdrawn")
   lesson = lessons.edited(state, original.plan.lesson, edits)
   credit = Credit { plan: id, author: original.owner, revision: original.plan.revision }
-  state.plans.insert(new_id, Private(viewer.id, Plan { lesson, credit, saved_at: stamp.time }))
-  state.loans.put((viewer.id, id), Loan { fork: new_id })
+  state.plans.insert(new_id, Private(viewer.id, Plan {
+    lesson: Frozen.of(lesson),
+    credit,
+    saved_at: stamp.time,
+  }))
+
+  base = Base { revision: original.plan.revision, lesson: original.plan.lesson }
+  state.loans.put((viewer.id, id), Loan { fork: new_id, base })
 }

@@ -6,6 +6,7 @@ import ./changes
 import ./forks
 import ./history
 import ./state { Loan, Plan, Stamp, State }
+import ./updates
 import ../lessons { Draft, Edits }
 import ../timeline { Misfit }
 
@@ -47,6 +48,7 @@ pub type Call =
   | loan
   | revision(Int)
   | revisions
+  | newer
   | add_plan(Draft)
   | revise(Edits)
   | delete_plan
@@ -60,6 +62,7 @@ type Outcome =
   | plan(Visible?)
   | loan(Loan)
   | revisions(List<Plan>)
+  | newer(Int?)
   | done
   | misfit(Misfit)
   | refused(error.Error)
@@ -78,6 +81,7 @@ fn make_call(
     :loan => return :loan(access.loan(state, viewer, id))
     :revision(number) => return :revisions([history.revision(state, viewer, id, number)])
     :revisions => return :revisions(history.revisions(state, viewer, id))
+    :newer => return :newer(updates.newer(state, viewer, id))
     :add_plan(draft) => changes.add_plan(edit state, viewer, new_id, draft, stamp.time)
     :revise(edits) => changes.revise(edit state, viewer, id, edits, stamp)
     :delete_plan => changes.delete_plan(edit state, viewer, id)
@@ -158,8 +162,15 @@ spec fn is_meant_to_show(
     :share => state.teachers.row(onlooker)?.department == state.teachers.row(teacher_id)?.department
     :edit_borrowed(_) =>
       state.loans.row((teacher_id, id))?.fork is some(fork) and may_see(state, onlooker, fork)
-    :find_plan | :plan | :loan | :revision(_) | :revisions | :add_plan(_) | :borrow | :give_back =>
-      false
+    :find_plan
+      | :plan
+      | :loan
+      | :revision(_)
+      | :revisions
+      | :newer
+      | :add_plan(_)
+      | :borrow
+      | :give_back => false
   }
 }
 

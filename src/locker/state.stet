@@ -50,7 +50,7 @@ pub data Credit { plan: Text, author: Text, revision: Int }
 
 // `saved_at` is none for a revision that was saved before histories were kept.
 pub data Plan {
-  lesson: Lesson,
+  lesson: Frozen<Lesson>,  // so that looking a plan up doesn't copy its activities
   revision: Int = 1,
   credit: Credit? = none,
   saved_at: Moment? = none,
@@ -90,9 +90,20 @@ pub ShareIndexes is store.Indexes<ShareKey, Text> {
   fn add_keys(edit self, _key: ShareKey, department: Text) { @department.add(department) }
 }
 
+// A fork's original, as it was at the fork or the last update.
+pub data Base { revision: Int, lesson: Frozen<Lesson> }
+
 // A teacher's note that they've borrowed a plan. It stays if the plan is withdrawn or deleted.
 // `fork` is the id of their own copy, once they've edited it.
-pub data Loan { fork: Text? = none }
+pub type Loan {
+  pub fork: Text? = none,
+
+  // Routes can't read this, since the original may have been withdrawn. A fork that was made before
+  // bases were kept has none until its first update.
+  internal base: Base? = none,
+}
+
+pub Loan is store.Row, Equal
 
 pub type State {
   pub periods: store.Table<Text, Period, store.InMemory, PeriodIndexes> = store.Table(),
@@ -308,7 +319,7 @@ pub State is saved_state.Stored {
       if was is none and now is some(stored) and opened(stored).credit is some(credit) {
         key = (stored.owner, credit.plan)
         before.loans.get(key) == Loan {}
-          and loans.get(key) == Loan { fork: id }
+          and loans.get(key)?.fork == id
           and before.plans.get(credit.plan) is some(original)
           and original.owner == credit.author
           and opened(original).revision == credit.revision
@@ -322,12 +333,26 @@ pub State is saved_state.Stored {
 
     // Without this, a route could clear `fork`, and the next edit would make a second copy.
     fork_is_remembered = loans.all_changes(before.loans, (_, was, now) => {
-      was?.fork is not some(fork) or now is none or not plans.has(fork)
+      was?.fork is not some(fork) or now is none or now?.fork == fork or not plans.has(fork)
     })
 
     kept_fork_is_remembered =
       tx.keeps_rule("a loan remembers its fork until that's deleted", fork_is_remembered)
     proved require kept_fork_is_remembered
+
+    base_is_true = loans.all_changes(before.loans, ((_, id), _, now) => {
+      if now is some(loan) and loan.fork is not none {
+        before.plans.get(id) is some(original)
+          and loan.base
+            == Base { revision: opened(original).revision, lesson: opened(original).lesson }
+      } else {
+        now?.base is none
+      }
+    })
+
+    kept_base_is_true =
+      tx.keeps_rule("a fork's base is set only to the original as it is now", base_is_true)
+    proved require kept_base_is_true
 
     if not tx.skips_proof {
       proved require if before.is_valid() { after.is_valid() }

@@ -4,7 +4,7 @@ import ../timeline { Activity }
 
 fn plan_lasting(minutes: PeriodMinutes, period: Str = "single") -> Plan {
   timeline = Timeline(minutes, [Activity { title: "Lab", minutes }]) catch _ { panic("it fits") }
-  Plan { lesson: Lesson { title: "Cells", period, timeline }, saved_at: Moment.epoch() }
+  Plan { lesson: Frozen.of(Lesson { title: "Cells", period, timeline }), saved_at: Moment.epoch() }
 }
 
 fn school() -> State {
@@ -162,7 +162,7 @@ test "a plan's credit never changes" {
 test "a plan's revision goes up by one with each edit" {
   revision = each(0..=3)
   var plan = Plan { ..plan_lasting(50), revision }
-  plan.lesson.title = "Cell walls"
+  plan.lesson.edit_value(lesson => lesson.title = "Cell walls")
   expect is_allowed("ann", state => save(edit state, "cells", Private("ann", plan)))
     == (revision == 2)
   expect is_allowed("ann", state => save(edit state, "new", Private("ann", plan)))
@@ -214,9 +214,11 @@ test "histories are limited" {
     == (count is 19 | 1_998)
 }
 
+fn first_base() -> Base { Base { revision: 1, lesson: plan_lasting(50).lesson } }
+
 fn add_fork(edit state: State, original: Str, author: Str, revision: Int = 1) {
   state.plans.insert("new", fork_of(original, author, revision))
-  state.loans.put(("bo", original), Loan { fork: "new" })
+  state.loans.put(("bo", original), Loan { fork: "new", base: first_base() })
 }
 
 test "a loan is forked once, and credits the owner" {
@@ -239,5 +241,28 @@ test "a loan remembers its fork until that's deleted" {
   })
 
   expect allowed == is_deleted
-  expect not is_allowed("bo", state => state.loans.put(("bo", "draft"), Loan { fork: "cells" }))
+  expect not is_allowed("bo", state => state.loans.put(("bo", "draft"), Loan {
+    fork: "cells",
+    base: first_base(),
+  }))
+}
+
+test "a fork's base is set only to the original as it is now" {
+  base = each(
+    some(first_base()),
+    some(Base { ..first_base(), revision: 2 }),
+    some(Base { ..first_base(), lesson: plan_lasting(45).lesson }),
+    none,
+  )
+  expect is_allowed("bo", state => {
+    add_fork(edit state, "cells", "ann")
+    state.loans.put(("bo", "cells"), Loan { fork: "new", base })
+  }) == (base == first_base())
+
+  // A loan with no fork keeps none of the original's words.
+  expect is_allowed("bo", state => state.loans.put(("bo", "cells"), Loan { base }))
+    == (base is none)
+  expect is_allowed("bo", state => {
+    state.loans.put(("bo", "draft"), Loan { fork: "fork", base: first_base() })
+  })
 }
