@@ -15,5 +15,5 @@ limits src/main.stet
   only src/locker/ may use src/locker/changes.stet except src/locker/changes.add_plan, src/locker/changes.revise, src/locker/changes.delete_plan, src/locker/changes.share, src/locker/changes.withdraw, src/locker/changes.borrow, src/locker/changes.give_back, src/locker/changes.move_teacher
   only src/locker/ may use src/locker/forks.stet except src/locker/forks.edit_borrowed
   only src/locker/ may use src/locker/history.stet except src/locker/history.revision, src/locker/history.revisions
-  only src/locker/ may use src/locker/updates.stet except src/locker/updates.newer
+  only src/locker/ may use src/locker/updates.stet except src/locker/updates.newer, src/locker/updates.update
   only src/locker/ may use src/locker/state.stet except src/locker/state.stamp_for, src/locker/state.State.fits_period, src/locker/state.State.rules, src/locker/state.PeriodIndexes.add_keys, src/locker/state.DepartmentIndexes.add_keys, src/locker/state.PlanIndexes.add_keys, src/locker/state.HistoryIndexes.add_keys, src/locker/state.ShareIndexes.add_keys

@@ -1,4 +1,5 @@
 // The plans that a teacher has borrowed. Each is known by the id of the colleague's original.
+import error
 import json { Json }
 import server/http { Request, Response, SignedIn }
 import server/verbs { Verbs }
@@ -7,6 +8,7 @@ import ./locker/changes
 import ./locker/forks
 import ./locker/updates
 import ./lessons { Edits }
+import ./merging { Clash, Side }
 import ./paging { Listing, Wanted }
 import ./locker/state { database, Loan, Stamp, stamp_for, State }
 import ./timeline { Misfit }
@@ -17,6 +19,7 @@ pub fn add_routes(edit router: http.Router<Text>) {
   router.write("PUT /borrowed/:id", borrow)
   router.read("GET /borrowed/:id", show)
   router.write("PATCH /borrowed/:id", edit_plan)
+  router.write("POST /borrowed/:id/update", update)
   router.write("DELETE /borrowed/:id", give_back)
 }
 
@@ -104,6 +107,48 @@ fn edit_and_reply(
   loan = access.loan(state, viewer, id)
   status: u16 = if loan.fork == new_id { 201 } else { 200 }
   http.json_of(status, view(state, viewer, id, loan, views.whole))
+}
+
+data Updating { prefer: Side? = none }
+Updating is Json { null_is_none = false }
+
+fn update(caller: SignedIn<Text>, request: Request, id: Str, wanted: Updating) -> Response {
+  database.write(request, caller, (state, tx) => {
+    update_and_reply(edit state, access.writer_for(tx), id, wanted.prefer, stamp_for(edit tx))
+  })
+}
+
+fn update_and_reply(
+  edit state: State,
+  viewer: Viewer,
+  id: Str,
+  prefer: Side?,
+  stamp: Stamp,
+) -> Response {
+  claim if fails or result.status != 200 { identical(state, old state) }
+
+  updates.update(edit state, viewer, id, prefer, stamp) catch failure {
+    match failure {
+      Misfit(misfit) => return lessons.refuse(misfit)
+      Clash(clash) => return refuse_clash(clash)
+      error.Error(refusal) => fail refusal
+    }
+  }
+
+  http.json_of(200, view(state, viewer, id, access.loan(state, viewer, id), views.whole))
+}
+
+// An error's usual fields, and the parts that clash.
+data ClashView is Json { error: Text, message: Text, parts: List<Text> }
+
+fn refuse_clash(clash: Clash) -> Response {
+  refusal = ClashView {
+    error: "both_changed",
+    message: "You and the owner have both changed these parts. Say whose you prefer.",
+    parts: clash.parts,
+  }
+
+  http.json(409, json.encode(refusal))
 }
 
 fn give_back(caller: SignedIn<Text>, request: Request, id: Str) -> Response {

@@ -155,3 +155,8 @@ pub fn School.lend_cells(self) -> Text {
 pub fn send_restore(teacher: TestClient, id: Str, revision: Int) -> Reply {
   teacher.post("/plans/{id}/restore", json.object().put("revision", revision).finish())
 }
+
+pub fn send_update(teacher: TestClient, id: Str, prefer: Str? = none) -> Reply {
+  body = if prefer is some(side) { json.object().put("prefer", side).finish() } else { "\{}" }
+  teacher.post("/borrowed/{id}/update", body)
+}

@@ -5,7 +5,7 @@ import server/scenarios { anonymous }
 import server/two_worlds
 import ./helpers {
   School, add_department, created_id, hire, log_in, open_school, period_json, plan_json, retimed,
-  id_of, send_restore, set_department, with_server,
+  id_of, send_restore, send_update, set_department, with_server,
 }
 
 // A customer, to these tests, is one department.
@@ -25,6 +25,11 @@ fn set_up_customer(name: Str) -> Customer {
   expect teacher.put("/borrowed/{other}", "").status() == 204
   expect teacher.patch("/borrowed/{other}", plan_json("Fork of {name}", period, [50])).status()
     == 201
+  expect colleague.patch("/plans/{other}", plan_json("Other of {name}", period, [25, 25])).status()
+    == 200
+  expect send_update(teacher, other).status() == 200
+  expect colleague.patch("/plans/{other}", plan_json("Other of {name}", period, [50])).status()
+    == 200
   Customer {
     people: [teacher, colleague],
     staff: [head],

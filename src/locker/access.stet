@@ -115,6 +115,12 @@ pub fn loan(state: State, viewer: Viewer, id: Str) -> Loan {
   state.loans.get((viewer.id, id)) else fail error.not_found("You haven't borrowed that plan.")
 }
 
+// The plan that a loan is of. The refusal doesn't say whether it's hidden or deleted.
+internal fn original(state: State, viewer: Viewer, id: Str) -> Visible {
+  find_plan(state, viewer, id)
+    else fail error.conflict("That plan is no longer shared with you.", code: "withdrawn")
+}
+
 // Each list looks its rows up as the viewer, so a walk that's too wide can't show anything more.
 pub fn own_plans<T: Owned>(
   state: State,

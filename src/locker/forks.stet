@@ -1,5 +1,4 @@
 // Editing a borrowed plan, which makes the borrower's own copy the first time.
-import error
 import server/private_rows { Private }
 import ./access { Viewer }
 import ../lessons { Edits }
@@ -88,8 +87,7 @@ pub fn edit_borrowed(
     return changes.revise(edit state, viewer, fork, edits, stamp)
   }
 
-  original = access.find_plan(state, viewer, id)
-    else fail error.conflict("That plan is no longer shared with you.", code: "withdrawn")
+  original = access.original(state, viewer, id)
   lesson = lessons.edited(state, original.plan.lesson, edits)
   credit = Credit { plan: id, author: original.owner, revision: original.plan.revision }
   state.plans.insert(new_id, Private(viewer.id, Plan {

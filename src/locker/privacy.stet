@@ -8,6 +8,7 @@ import ./history
 import ./state { Loan, Plan, Stamp, State }
 import ./updates
 import ../lessons { Draft, Edits }
+import ../merging { Clash, Side }
 import ../timeline { Misfit }
 
 // The two states may differ in any way, but for the school's public tables, this teacher's loans
@@ -56,6 +57,7 @@ pub type Call =
   | withdraw
   | borrow
   | edit_borrowed(Edits)
+  | update(Side?)
   | give_back
 
 type Outcome =
@@ -65,6 +67,7 @@ type Outcome =
   | newer(Int?)
   | done
   | misfit(Misfit)
+  | clash(Clash)
   | refused(error.Error)
 
 fn make_call(
@@ -89,6 +92,7 @@ fn make_call(
     :withdraw => changes.withdraw(edit state, viewer, id)
     :borrow => changes.borrow(edit state, viewer, id)
     :edit_borrowed(edits) => forks.edit_borrowed(edit state, viewer, id, new_id, edits, stamp)
+    :update(prefer) => updates.update(edit state, viewer, id, prefer, stamp)
     :give_back => changes.give_back(edit state, viewer, id)
   }
 
@@ -106,6 +110,7 @@ fn outcome_of(
   make_call(edit state, viewer, call, id, new_id, stamp) catch failure {
     match failure {
       Misfit(misfit) => :misfit(misfit)
+      Clash(clash) => :clash(clash)
       error.Error(refusal) => :refused(refusal)
     }
   }
@@ -160,7 +165,7 @@ spec fn is_meant_to_show(
     :revise(_) | :delete_plan | :withdraw =>
       state.plans.row(id)?.owner == teacher_id and may_see(state, onlooker, id)
     :share => state.teachers.row(onlooker)?.department == state.teachers.row(teacher_id)?.department
-    :edit_borrowed(_) =>
+    :edit_borrowed(_) | :update(_) =>
       state.loans.row((teacher_id, id))?.fork is some(fork) and may_see(state, onlooker, fork)
     :find_plan
       | :plan

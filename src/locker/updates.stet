@@ -1,6 +1,13 @@
 // Catching a fork up with its original.
+import error
 import ./access { Viewer }
-import ./state { State }
+import ./changes
+import ./state { Base, Loan, Stamp, State }
+import ../lessons { Edits }
+import ../merging { Side }
+
+// A request's own limit bounds every other edit. An update could otherwise grow a fork each time.
+const max_merged_bytes = 65_536
 
 // The original's revision, if the teacher has forked it and may now see one later than the base.
 pub spec fn newer_revision(state: State, teacher_id: Str, id: Str) -> Int? {
@@ -23,4 +30,31 @@ pub fn newer(state: State, viewer: Viewer, id: Str) -> Int? {
     else access.find_plan(state, viewer, fork)?.plan.credit?.revision
     else panic("a loan's fork is the borrower's, and has a credit")
   if latest > base { latest } else { none }
+}
+
+// Merges the plan `id` into the viewer's fork of it, as one edit, and moves the base.
+pub fn update(edit state: State, viewer: Viewer, id: Str, prefer: Side?, stamp: Stamp) {
+  claim if fails { identical(state, old state) }
+
+  loan = access.loan(state, viewer, id)
+  fork = loan.fork else fail error.conflict(
+    "You haven't edited that plan, so it has no copy to update.",
+    code: "not_forked",
+  )
+  original = access.original(state, viewer, id).plan
+  if newer(state, viewer, id) is none {
+    fail error.conflict("Your copy is already up to date.", code: "up_to_date")
+  }
+
+  mine = access.own_plan(state, viewer, fork)
+  merged = merging.merge(loan.base?.lesson, mine.lesson, original.lesson, prefer)
+  if merged.activities.sum(activity => activity.title.size + activity.notes.size)
+      > max_merged_bytes {
+    fail error.new(413, "The activities' titles and notes would be over 64 KiB.", code: "too_large")
+  }
+
+  edits = Edits { title: merged.title, period: merged.period, activities: merged.activities }
+  changes.revise(edit state, viewer, fork, edits, stamp)
+  base = Base { revision: original.revision, lesson: original.lesson }
+  state.loans.put((viewer.id, id), Loan { fork, base })
 }

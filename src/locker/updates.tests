@@ -1,5 +1,9 @@
-import server/scenarios { Reply }
-import ../helpers { School, cells, edit_json, id_of, set_department, with_school }
+import json
+import server/scenarios { Reply, checkpoint, kill, start, stored_rows }
+import ../helpers {
+  School, SentActivity, activity, down_from, period_json, revisions_of, send_restore, send_update,
+  cells, edit_json, id_of, set_department, with_school,
+}
 
 // Returns the id of Ann's "Cells", once Bo has forked it with that edit.
 fn School.fork_cells(self, edits: Str = `{"title":"Mine"}`) -> Text {
@@ -50,5 +54,169 @@ test "a fork says nothing of an original that's out of the borrower's reach" wit
     }
 
     expect school.newer(id) == "null" and school.bo.get("/borrowed/{id}").body == before
+  })
+}
+
+fn expect_updated(reply: Reply, title: Str, activities: [SentActivity]) {
+  expect reply.status() == 200 and reply.text_at("status") == "forked"
+  expect reply.text_at("plan.title") == title and reply.json_at("newer") == "null"
+  expect json.decode<List<SentActivity>>(reply.json_at("plan.activities")) == activities
+}
+
+// Sends Bo's update, which has to be refused like this and change nothing.
+fn School.refused_update(self, id: Str, status: Int, code: Str, prefer: Str? = none) -> Reply {
+  before = [stored_rows("plans"), stored_rows("history"), stored_rows("loans")]
+  reply = send_update(@bo, id, prefer)
+  expect reply.status() == status and reply.text_at("error") == code
+  expect [stored_rows("plans"), stored_rows("history"), stored_rows("loans")] == before
+  reply
+}
+
+test "an update needs a loan, a fork, an original that's shared, and a later revision"
+    with scenarios {
+  with_school(school => {
+    id = school.lend_cells()
+    for other in [school.ann, school.cy] { expect send_update(other, id).status() == 404 }
+    expect school.ann.delete("/plans/{id}/share").status() == 204
+    _ = school.refused_update(id, 409, "not_forked")
+
+    expect school.ann.put("/plans/{id}/share", "").status() == 204
+    expect school.bo.patch("/borrowed/{id}", `{"title":"Mine"}`).status() == 201
+    _ = school.refused_update(id, 409, "up_to_date", "theirs")
+    for body in [`{"prefer":"both"}`, `{"prefer":null}`, `{"title":"New"}`] {
+      expect school.bo.post("/borrowed/{id}/update", body).status() == 400
+    }
+
+    expect school.ann.delete("/plans/{id}/share").status() == 204
+    _ = school.refused_update(id, 409, "withdrawn")
+    expect school.bo.delete("/borrowed/{id}").status() == 204
+    _ = school.refused_update(id, 404, "not_found")
+  })
+}
+
+test "an update has to fit its period as it is now" with scenarios {
+  with_school(school => {
+    id = school.fork_cells()
+    school.revise(id, edit_json(cells("Goggles")))
+    expect school.head.put("/periods/{school.single}", period_json("Single", 45)).status() == 200
+    expect school.refused_update(id, 422, "runs_over").int_at("minutes_over") == 5
+    expect school.bo.get("/borrowed/{id}").int_at("plan.revision") == 1 and school.newer(id) == "2"
+
+    shorter = [activity("Quiz", 10), activity("Lab", 25), activity("Recap", 10)]
+    school.revise(id, edit_json(shorter))
+    expect_updated(send_update(school.bo, id), "Mine", shorter)
+  })
+}
+
+test "an update is one edit of the fork, and restoring doesn't move the base back" with scenarios {
+  with_school(school => {
+    (ann, bo) = (school.ann, school.bo)
+    longer = [activity("Quiz", 20), activity("Lab", 60), activity("Recap", 20)]
+    id = school.fork_cells(edit_json(longer, period: school.double))
+    school.revise(id, edit_json(cells("Goggles")))
+    original = ann.get("/plans/{id}").body
+    expect school.newer(id) == "2"
+
+    updated = send_update(bo, id)
+    expect_updated(updated, "Cells", [longer[0], activity("Lab", 60, "Goggles"), longer[2]])
+    expect updated.int_at("plan.revision") == 2 and updated.int_at("plan.credit.revision") == 1
+    expect updated.text_at("plan.period") == school.double
+    expect bo.get("/borrowed/{id}").body == updated.body
+    _ = school.refused_update(id, 409, "up_to_date")
+
+    restored = send_restore(bo, updated.text_at("plan.id"), 1)
+    expect restored.json_at("activities") == json.encode(longer) and school.newer(id) == "null"
+    expect ann.get("/plans/{id}").body == original and revisions_of(ann, id) == [2, 1]
+  })
+}
+
+test "a preference settles the clashes, and nothing else" with scenarios {
+  with_school(school => {
+    id = school.fork_cells(edit_json([activity("Lab", 35, "Pairs"), activity("Quiz", 15)]))
+    anns = [activity("Quiz", 5, "Oral"), activity("Lab", 35, "Goggles"), activity("Recap", 10)]
+    school.revise(id, edit_json(anns, "Cell walls"))
+    expect school.refused_update(id, 409, "both_changed").json_at("parts")
+      == `["outline","activities[0].notes"]`
+    if each(true, false) {
+      merged = [activity("Lab", 35, "Pairs"), activity("Quiz", 15, "Oral")]
+      expect_updated(send_update(school.bo, id, "mine"), "Cell walls", merged)
+    } else {
+      expect_updated(send_update(school.bo, id, "theirs"), "Cell walls", anns)
+    }
+  })
+}
+
+test "an activity that the borrower kept doesn't clash again" with scenarios {
+  with_school(school => {
+    (quiz, recap) = (activity("Quiz", 10), activity("Recap", 10, "Exit slip"))
+    id = school.fork_cells(edit_json([quiz, activity("Lab", 30), recap]))
+    school.revise(id, edit_json([quiz, activity("Lab", 40, "Goggles")]))
+    expect school.refused_update(id, 409, "both_changed").json_at("parts") == `["outline"]`
+
+    merged = [quiz, activity("Lab", 30, "Goggles"), recap]
+    expect_updated(send_update(school.bo, id, "mine"), "Cells", merged)
+    school.revise(id, `{"title":"Cell walls"}`)
+    expect_updated(send_update(school.bo, id), "Cell walls", merged)
+  })
+}
+
+test "an update shows nothing that was written while the original was withdrawn" with scenarios {
+  with_school(school => {
+    (ann, bo, id) = (school.ann, school.bo, school.fork_cells())
+    expect ann.delete("/plans/{id}/share").status() == 204
+    school.revise(id, `{"title":"Secret"}`)
+    expect school.newer(id) == "null"
+    refusal = school.refused_update(id, 409, "withdrawn")
+
+    school.revise(id, `{"title":"Cells"}`)
+    expect ann.put("/plans/{id}/share", "").status() == 204 and school.newer(id) == "3"
+    updated = send_update(bo, id)
+    expect_updated(updated, "Mine", cells())
+    expect updated.int_at("plan.revision") == 2
+    history = bo.get("/plans/{updated.text_at("plan.id")}/revisions")
+    for reply in [refusal, updated, history] { expect not reply.contains("Secret") }
+
+    expect ann.delete("/plans/{id}").status() == 204
+    expect school.refused_update(id, 409, "withdrawn").body == refusal.body
+  })
+}
+
+test "a base outlasts the owner's history, and a restart" with scenarios {
+  set_time_limit(5m)
+  with_school(school => {
+    (ann, id) = (school.ann, school.fork_cells())
+    for i in 1..=25 { school.revise(id, edit_json(cells("v{i}"))) }
+    expect revisions_of(ann, id) == down_from(26, 6)
+    expect ann.get("/plans/{id}/revisions/5").status() == 404
+
+    others = List.filled_by(100, _ => school.write_plan(ann, "Other"))
+    for other in others {
+      for _ in 0..20 { school.revise(other, `{"title":"Other"}`) }
+    }
+
+    for _ in 0..2 {
+      expect revisions_of(ann, id) == [26]
+      for other in others { expect revisions_of(ann, other) == down_from(21, 1) }
+      kill()
+      start([])
+    }
+
+    expect_updated(send_update(school.bo, id), "Mine", cells("v25"))
+  })
+}
+
+test "an update's activities may have 64 KiB of titles and notes" with scenarios {
+  with_school(school => {
+    quiz = activity("Quiz", 10, "é".repeat(16_384))
+    id = school.fork_cells(edit_json([quiz, activity("Lab", 30), activity("Recap", 10)]))
+    room = 32_768 - "QuizLabRecap".size
+    school.revise(id, edit_json(cells("n".repeat(room + 1))))
+    _ = school.refused_update(id, 413, "too_large")
+
+    anns = cells("n".repeat(room))
+    school.revise(id, edit_json(anns))
+    updated = send_update(school.bo, id)
+    expect_updated(updated, "Cells", [quiz, anns[1], anns[2]])
+    expect send_restore(school.bo, updated.text_at("plan.id"), 2).status() == 200
   })
 }
