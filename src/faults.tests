@@ -2,7 +2,10 @@
 // `only: []` in different orders, and otherwise with a crash or a bad disk at each write too.
 import tasks
 import server/scenarios { power_loss, start }
-import ./helpers { id_of, period_json, plan_json, retimed, set_department, with_school }
+import ./helpers {
+  id_of, period_json, plan_json, retimed, revisions_of, send_restore, send_update, School,
+  set_department, with_school,
+}
 
 test "first edits that race make one copy between them" with scenarios {
   with_school(school => {
@@ -143,6 +146,7 @@ test "whatever fails, an acknowledged edit is kept and a retry is no second revi
 
     expect ann.patch(path, retimed([50])).status() == 200
     expect school.ann.get(path).int_at("revision") == 2
+    expect school.ann.get("{path}/revisions").int_at("items.size") == 2
   })
 }
 
@@ -160,5 +164,103 @@ test "an edit that races the owner's credits the revision that it copied" with s
     expect school.ann.get("/plans/{id}").body == revised.body
     copied = (forked.int_at("plan.credit.revision"), forked.text_at("plan.title"))
     expect copied == (1, "Cells") or copied == (2, "Cell walls")
+  })
+}
+
+test "edits and a restore that race each keep the revision that they made" with scenarios {
+  with_school(school => {
+    (ann, id) = (school.ann, school.write_plan(school.ann, "Cells"))
+    replies = simulate(only: [], () => tasks.map_index(3, i => {
+      if i == 0 { send_restore(ann, id, 1) } else { ann.patch("/plans/{id}", retimed([i, 50 - i])) }
+    }))
+
+    expect revisions_of(ann, id) == [4, 3, 2, 1]
+    for reply in replies {
+      kept = ann.get("/plans/{id}/revisions/{reply.int_at("revision")}")
+      expect kept.json_at("activities") == reply.json_at("activities")
+    }
+  })
+}
+
+// Bo forks Ann's plan as "Mine", and she then makes it one activity. Returns its id and the fork's.
+fn fall_behind(school: School) -> (Text, Text) {
+  id = school.lend_plan("Cells")
+  fork = school.bo.patch("/borrowed/{id}", `{"title":"Mine"}`).text_at("plan.id")
+  expect school.ann.patch("/plans/{id}", retimed([50])).status() == 200
+  (id, fork)
+}
+
+test "of updates that race, one is saved, and it loses no edit that races them" with scenarios {
+  with_school(school => {
+    (bo, (id, fork)) = (school.bo, fall_behind(school))
+    statuses = simulate(only: [], () => tasks.map_index(3, i => {
+      reply = if i == 0 {
+        bo.patch("/plans/{fork}", `{"title":"Ours"}`)
+      } else {
+        send_update(bo, id)
+      }
+
+      reply.status()
+    }))
+
+    expect statuses == [200, 200, 409] or statuses == [200, 409, 200]
+    plan = bo.get("/plans/{fork}")
+    expect plan.text_at("title") == "Ours" and plan.int_at("activities.size") == 1
+    expect revisions_of(bo, fork) == [3, 2, 1]
+  })
+}
+
+test "an update that races the owner's edit takes as its base the revision that it merged"
+    with scenarios {
+  with_school(school => {
+    (id, _) = fall_behind(school)
+    (_, updated) = simulate(
+      only: [],
+      () => tasks.all(
+        () => school.ann.patch("/plans/{id}", retimed([10, 20, 20])),
+        () => send_update(school.bo, id),
+      ),
+    )
+
+    newer = school.bo.get("/borrowed/{id}").json_at("newer")
+    merged = (updated.int_at("plan.activities.size"), newer)
+    expect merged == (1, "3") or merged == (3, "null")
+  })
+}
+
+test "an update that races a withdrawal never copies what was written afterward" with scenarios {
+  with_school(school => {
+    (ann, (id, fork)) = (school.ann, fall_behind(school))
+    (_, reply) = simulate(
+      only: [],
+      () => tasks.all(
+        () => {
+          expect ann.delete("/plans/{id}/share").status() == 204
+          ann.patch("/plans/{id}", `{"title":"Exam answers"}`)
+        },
+        () => send_update(school.bo, id, "theirs"),
+      ),
+    )
+
+    expect reply.status() == 200 or reply.text_at("error") == "withdrawn"
+    expect school.bo.get("/plans/{fork}").text_at("title") == "Mine"
+  })
+}
+
+test "whatever fails, an update saves the fork, its history and its base together" with scenarios {
+  set_time_limit(120s)
+  with_school(school => {
+    (bo, (id, fork)) = (school.bo, fall_behind(school))
+    keyed = bo.with_header("idempotency-key", "update")
+    reply = simulate(() => send_update(keyed, id))
+    power_loss()
+    start([])
+
+    loan = bo.get("/borrowed/{id}")
+    if reply.end is :status(200) { expect loan.body == reply.body }
+    saved = (loan.int_at("plan.activities.size"), revisions_of(bo, fork), loan.json_at("newer"))
+    expect saved == (2, [1], "2") or saved == (1, [2, 1], "null")
+
+    expect send_update(keyed, id).status() == 200 and revisions_of(bo, fork) == [2, 1]
   })
 }

@@ -1,7 +1,7 @@
 // Tests of the whole server. Each finds a new route by itself.
 import server/access_test { Customer }
 import server/request_search
-import server/scenarios { anonymous }
+import server/scenarios { TestClient, anonymous }
 import server/two_worlds
 import ./helpers {
   School, add_department, created_id, hire, log_in, open_school, period_json, plan_json, retimed,
@@ -62,6 +62,14 @@ fn guess_passwords(school: School) {
   }
 }
 
+// Nor can it tell when this route would work.
+fn try_updates(outsiders: [TestClient], id: Str) {
+  for outsider in outsiders {
+    _ = send_update(outsider, id)
+    _ = send_update(outsider, id, "theirs")
+  }
+}
+
 // This runs in two worlds, and Ann writes her plan in only one. The others then try every route,
 // and the test fails if they're sent anything different.
 test "nobody else can tell that Ann has a private plan" with scenarios {
@@ -93,15 +101,21 @@ test "no other department can tell that Ann has shared a plan" with scenarios {
 
 test "a borrower can't tell that Ann has revised a plan that she withdrew" with scenarios {
   set_time_limit(5m)
+  has_fork = each(false, true)
   two_worlds.run(with_server, worlds => {
     school = open_school()
     plan = school.lend_plan("Cells")
+    if has_fork {
+      expect school.bo.patch("/borrowed/{plan}", retimed([50])).status() == 201
+    }
+
     expect school.ann.delete("/plans/{plan}/share").status() == 204
     _ = worlds.secretly(
       owner: school.ann,
       outsiders: [school.bo],
       () => school.ann.patch("/plans/{plan}", plan_json("Exam answers", school.double, [100])),
     )
+    try_updates([school.bo], plan)
     _ = school.bo.patch("/borrowed/{plan}", retimed([50]))
     guess_passwords(school)
   })
@@ -125,6 +139,7 @@ test "Ann can't tell that Bo has borrowed her plan and made a private fork" with
     for outsider in [school.ann, school.cy, school.head] {
       for id in [plan, forked.text_at("plan.id")] {
         _ = outsider.patch("/borrowed/{id}", retimed([1]))
+        try_updates([outsider], id)
       }
     }
 
@@ -142,6 +157,7 @@ test "a borrower can't tell a plan that was deleted from one that was withdrawn"
       expect school.bo.patch("/borrowed/{plan}", retimed([50])).status() == 201
     }
 
+    expect school.ann.patch("/plans/{plan}", retimed([25, 25])).status() == 200
     _ = worlds.secretly_either(
       owner: school.ann,
       outsiders: [school.bo, school.cy],
@@ -151,6 +167,7 @@ test "a borrower can't tell a plan that was deleted from one that was withdrawn"
 
     // The minutes in a refusal would give away the hidden plan's period.
     for outsider in [school.bo, school.cy] { _ = outsider.patch("/borrowed/{plan}", retimed([1])) }
+    try_updates([school.bo, school.cy], plan)
     guess_passwords(school)
   })
 }
@@ -174,6 +191,7 @@ test "a borrower who has left the department can't tell what Ann does there" wit
     })
 
     _ = school.bo.patch("/borrowed/{plan}", retimed([1]))
+    try_updates([school.bo], plan)
     guess_passwords(school)
   })
 }
@@ -190,6 +208,45 @@ test "a borrower can't tell what Ann shares once she has left the department" wi
       () => school.ann.put("/plans/{plan}/share", ""),
     )
     _ = school.bo.patch("/borrowed/{plan}", retimed([1]))
+    try_updates([school.bo], plan)
+    guess_passwords(school)
+  })
+}
+
+test "a borrower can't tell what's in the history of a plan that they can see" with scenarios {
+  set_time_limit(5m)
+  two_worlds.run(with_server, worlds => {
+    school = open_school()
+    (ann, plan) = (school.ann, school.lend_plan("Cells"))
+    expect school.bo.patch("/borrowed/{plan}", retimed([50])).status() == 201
+    _ = worlds.secretly_either(
+      owner: ann,
+      outsiders: [school.bo],
+      () => ann.patch("/plans/{plan}", plan_json("Exam answers", school.double, [100])),
+      () => ann.patch("/plans/{plan}", `{"title":"Cells"}`),
+    )
+
+    expect ann.patch("/plans/{plan}", plan_json("Walls", school.single, [25, 25])).status() == 200
+    worlds.also_get(["/plans/{plan}/revisions/2"])
+    _ = send_restore(school.bo, plan, 2)
+    try_updates([school.bo], plan)
+    guess_passwords(school)
+  })
+}
+
+test "Ann can't tell that Bo has updated his private fork" with scenarios {
+  set_time_limit(5m)
+  two_worlds.run(with_server, worlds => {
+    school = open_school()
+    plan = school.lend_plan("Cells")
+    expect school.bo.patch("/borrowed/{plan}", `{"title":"Mine"}`).status() == 201
+    expect school.ann.patch("/plans/{plan}", retimed([50])).status() == 200
+    _ = worlds.secretly(
+      owner: school.bo,
+      outsiders: [school.ann],
+      () => send_update(school.bo, plan),
+    )
+    try_updates([school.ann], plan)
     guess_passwords(school)
   })
 }

@@ -35,7 +35,7 @@ test "once its history is full, renaming a large plan doesn't store another copy
 }
 
 // Every write whose reply has a plan in it. The other replies are short whatever was sent.
-type Save = create | revise | fork | revise_fork
+type Save = create | revise | fork | revise_fork | restore | update
 type Kilobytes = Int where 0 <= it <= 65
 
 // Saves whatever has to come first, and returns the request, which has a key.
@@ -46,13 +46,21 @@ fn prepare(school: School, save: Save, plan: Str) -> Call {
   (id, rename) = (created_id(school.ann.post("/plans", plan)), `{"title":"Cell"}`)
   if save is :revise { return ann.new_request("PATCH", "/plans/{id}", rename) }
 
+  if save is :restore {
+    return ann.new_request("POST", "/plans/{id}/restore", `{"revision":1}`)
+  }
+
   expect school.ann.put("/plans/{id}/share", "").status() == 204
   expect school.bo.put("/borrowed/{id}", "").status() == 204
-  if save is :revise_fork {
+  if save is :revise_fork | :update {
     expect school.bo.patch("/borrowed/{id}", rename).status() == 201
   }
 
-  school.bo.with_header("idempotency-key", "once").new_request("PATCH", "/borrowed/{id}", rename)
+  bo = school.bo.with_header("idempotency-key", "once")
+  if save is not :update { return bo.new_request("PATCH", "/borrowed/{id}", rename) }
+
+  expect school.ann.patch("/plans/{id}", rename).status() == 200
+  bo.new_request("POST", "/borrowed/{id}/update", `{}`)
 }
 
 // test/run.stet checks how many keys a teacher may have, so the two bound what they can store.
