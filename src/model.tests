@@ -4,10 +4,13 @@ import json { Json }
 import random
 import server/scenarios { Reply, TestClient, kill, start }
 import ./helpers {
-  School, SentActivity, created_id, id_of, period_json, set_department, with_school,
+  School, SentActivity, created_id, id_of, period_json, set_department, with_school, send_restore,
+  send_update,
 }
+import ./merge_model { ModelLesson, plain_merge }
 
 type Who = ann | bo | cy
+type Preference = mine | theirs
 type Subject = science | history
 type Pick = Int where 0 <= it < 4  // one of the plans or periods ever made, newest first
 
@@ -23,17 +26,25 @@ table Timing | excess: Int {
   short      | -3
 }
 
-// The parts that an edit sends.
-data Parts { has_title: Bool = false, period: Pick? = none, timing: Timing? = none }
+// The parts that an edit sends. With no `timing`, `annotated` sends the activities as they were,
+// but for new notes on that one.
+data Parts {
+  has_title: Bool = false,
+  period: Pick? = none,
+  timing: Timing? = none,
+  annotated: Pick? = none,
+}
 
 type Action =
   | write(Who, Pick, Timing)
   | revise(Who, Pick, Parts)
+  | restore(Who, Pick, back: Pick)
   | delete(Who, Pick)
   | share(Who, Pick)
   | withdraw(Who, Pick)
   | borrow(Who, Pick)
   | edit_borrowed(Who, Pick, Parts)
+  | update(Who, Pick, Preference?)
   | give_back(Who, Pick)
   | assign(Who, Subject?)
   | add_period(Length)
@@ -68,7 +79,14 @@ data ShownPlan is Json {
 
 data ShownLoan is Json { id: Text, status: Text, plan: ShownPlan?, newer: Int? }
 
-data ModelLesson { title: Text, period: Text, activities: List<SentActivity> }
+data ShownRevision is Json {
+  revision: Int,
+  title: Text,
+  period: Text,
+  minutes: Int,
+  fits_period: Bool,
+  activities: List<SentActivity>?,
+}
 
 data ModelPlan {
   id: Text,
@@ -76,6 +94,7 @@ data ModelPlan {
   lesson: ModelLesson,
   credit: ShownCredit? = none,
   revision: Int = 1,
+  earlier: List<ModelLesson> = [],  // from revision 1, including those that are no longer kept
   is_shared: Bool = false,
   is_deleted: Bool = false,
 }
@@ -91,7 +110,7 @@ data Model {
   subjects: List<Subject?> = [:science, :science, :history],
   plans: List<ModelPlan> = [],
   loans: List<ModelLoan> = [],
-  steps: Int = 0,  // This makes each title and activity different from all before it.
+  steps: Int = 0,  // This makes each title and opener different from all before it.
 }
 
 fn client(school: School, who: Who) -> TestClient { [school.ann, school.bo, school.cy][Int(who)] }
@@ -160,18 +179,24 @@ fn Model.shown_loan(self, loan: ModelLoan, describe: fn(ModelPlan) -> ShownPlan)
   }
 }
 
-// The activities are timed for the period that's sent, or else for `current_period`.
-fn Model.body(self, parts: Parts, current_period: Str) -> Body {
+// The activities are timed for the period that's sent, or else for the current one.
+fn Model.body(self, parts: Parts, current: ModelLesson) -> Body {
   period = parts.period.map(pick => copy @periods[position(pick, @periods.size)].id)
-  length = @minutes_of(period else current_period) else 50
+  length = @minutes_of(period else current.period) else 50
   opener = 1 + @steps % 20
+  annotated = parts.annotated.map(pick => {
+    var activities = copy current.activities
+    activities[position(pick, activities.size)].notes = "Notes {@steps}"
+    activities
+  })
+
   Body {
     title: if parts.has_title { "Title {@steps}" } else { none },
     period,
     activities: parts.timing.map(timing => [
       SentActivity { title: "Opener {@steps}", minutes: opener, notes: "Notes {@steps}" },
-      SentActivity { title: "Task {@steps}", minutes: length - opener + timing.excess, notes: "" },
-    ]),
+      SentActivity { title: "Task", minutes: length - opener + timing.excess, notes: "" },
+    ]) else annotated,
   }
 }
 
@@ -223,11 +248,11 @@ fn expect_shown<T: Json + Equal + Owned>(reply: Reply, status: Int, expected: T)
 }
 
 fn Model.write(edit self, teacher: TestClient, who: Who, period: Pick, timing: Timing) -> Reply {
-  body = @body(Parts { has_title: true, period, timing }, "")
+  blank = ModelLesson { title: "", period: "", activities: [] }
+  body = @body(Parts { has_title: true, period, timing }, blank)
   reply = teacher.post("/plans", json.encode(body))
   if not @is_assigned(who, reply) { return reply }
 
-  blank = ModelLesson { title: "", period: "", activities: [] }
   lesson = @edited(blank, body, reply) else return reply
   plan = ModelPlan { id: created_id(reply), owner: who, lesson }
   expect_shown(reply, 201, @whole(plan))
@@ -238,22 +263,67 @@ fn Model.write(edit self, teacher: TestClient, who: Who, period: Pick, timing: T
 // Returns whether the edit is accepted.
 fn Model.save_revision(edit self, who: Who, at: Int, body: Body, reply: Reply) -> Bool {
   if not @owns(who, at, reply) or not @is_assigned(who, reply) { return false }
-  @plans[at].lesson = @edited(@plans[at].lesson, body, reply) else return false
+  lesson = @edited(@plans[at].lesson, body, reply) else return false
+  @plans[at].earlier.push(replace(edit @plans[at].lesson, lesson))
   @plans[at].revision += 1
   true
 }
 
 fn Model.revise(edit self, teacher: TestClient, who: Who, at: Int, parts: Parts) -> Reply {
-  body = @body(parts, @plans[at].lesson.period)
+  body = @body(parts, @plans[at].lesson)
   reply = teacher.patch("/plans/{@plans[at].id}", json.encode(body))
   if @save_revision(who, at, body, reply) { expect_shown(reply, 200, @whole(@plans[at])) }
+  reply
+}
+
+// No run makes enough edits to reach a teacher's limit, so only a plan's is modeled.
+fn ModelPlan.kept(self, revision: Int) -> ModelLesson? {
+  if revision == @revision { return @lesson }
+  if revision < @revision - 20 { none } else { @earlier.get(revision - 1) }
+}
+
+fn body_of(lesson: ModelLesson) -> Body {
+  Body { title: lesson.title, period: lesson.period, activities: lesson.activities }
+}
+
+fn Model.restore(edit self, teacher: TestClient, who: Who, at: Int, back: Int) -> Reply {
+  revision = @plans[at].revision - back
+  reply = send_restore(teacher, @plans[at].id, revision)
+  kept = @plans[at].kept(revision)
+  if not @owns(who, at, reply) or refuses(reply, kept is none, 404, "not_found") { return reply }
+  if kept is some(lesson) and @save_revision(who, at, body_of(lesson), reply) {
+    expect_shown(reply, 200, @whole(@plans[at]))
+  }
+
+  reply
+}
+
+fn Model.update(edit self, teacher: TestClient, who: Who, at: Int, prefer: Preference?) -> Reply {
+  (original, found) = (copy @plans[at], @find_loan(who, at))
+  reply = send_update(teacher, original.id, prefer?.name)
+  _ = refuses(reply, found is none, 404, "not_found")
+  loan = found else return reply
+  _ = refuses(reply, @live_copy(@loans[loan]) is none, 409, "not_forked")
+  own = @live_copy(@loans[loan]) else return reply
+  if refuses(reply, not @sees(who, original), 409, "withdrawn") { return reply }
+  base = @loans[loan].base
+  if refuses(reply, base?.revision == original.revision, 409, "up_to_date") { return reply }
+
+  merged = plain_merge(base?.lesson, @plans[own].lesson, original.lesson, prefer == :theirs)
+  if refuses(reply, prefer is none and merged.clashes != [], 409, "both_changed") {
+    expect reply.json_at("parts") == json.encode(merged.clashes)
+  } else if @save_revision(who, own, body_of(merged.lesson), reply) {
+    @loans[loan].base = original
+    expect_shown(reply, 200, @shown_loan(@loans[loan], plan => @whole(plan)))
+  }
+
   reply
 }
 
 fn Model.edit_borrowed(edit self, teacher: TestClient, who: Who, at: Int, parts: Parts) -> Reply {
   (original, found) = (copy @plans[at], @find_loan(who, at))
   own_copy = if found is some(loan) { @live_copy(@loans[loan]) } else { none }
-  body = @body(parts, @plans[own_copy else at].lesson.period)
+  body = @body(parts, @plans[own_copy else at].lesson)
   reply = teacher.patch("/borrowed/{original.id}", json.encode(body))
   _ = refuses(reply, found is none, 404, "not_found")
   loan = found else return reply
@@ -318,6 +388,10 @@ fn Model.act(edit self, school: School, action: Action) -> Reply? {
     :write(who, period, timing) => @write(client(school, who), who, period, timing)
     :revise(who, pick, parts) =>
       @revise(client(school, who), who, position(pick, @plans.size), parts)
+    :restore(who, pick, back) =>
+      @restore(client(school, who), who, position(pick, @plans.size), back)
+    :update(who, pick, prefer) =>
+      @update(client(school, who), who, position(pick, @plans.size), prefer)
     :delete(who, pick) => {
       at = position(pick, @plans.size)
       reply = client(school, who).delete("/plans/{@plans[at].id}")
@@ -390,8 +464,36 @@ fn Model.expect_listed(self, teacher: TestClient, path: Str, plans: [ModelPlan])
     == plans.map(plan => @summary(plan)).sorted_by(plan => plan.id[..])
 }
 
+// The model has no clock, so this leaves out `saved_at`.
+fn Model.compare_history(self, teacher: TestClient, who: Who, at: Int) {
+  path = "/plans/{@plans[at].id}/revisions"
+  reply = teacher.get(path)
+  if not @owns(who, at, reply) { return }
+
+  var listed = List<ShownRevision>()
+  for revision in reverse 1..=@plans[at].revision {
+    lesson = @plans[at].kept(revision) else break
+    minutes = lesson.activities.sum(activity => activity.minutes)
+    summary = ShownRevision {
+      revision,
+      title: lesson.title,
+      period: lesson.period,
+      minutes,
+      fits_period: @minutes_of(lesson.period) == minutes,
+      activities: none,
+    }
+
+    expect json.decode<ShownRevision>(teacher.get("{path}/{revision}").body)
+      == ShownRevision { ..summary, activities: lesson.activities }
+    listed.push(summary)
+  }
+
+  expect json.decode<List<ShownRevision>>(reply.json_at("items")) == listed
+}
+
 fn Model.compare(self, teacher: TestClient, who: Who) {
-  for plan in @plans {
+  for at, plan in @plans {
+    @compare_history(teacher, who, at)
     reply = teacher.get("/plans/{plan.id}")
     if not refuses(reply, not @sees(who, plan), 404, "not_found") {
       expect_shown(reply, 200, @whole(plan))
@@ -466,9 +568,10 @@ fn Model.draw(self, edit rng: random.Rng) -> Action {
     has_title: rng.below(2) == 0,
     period: if rng.below(3) == 0 { period } else { none },
     timing: if rng.below(3) > 0 { timing } else { none },
+    annotated: if rng.below(2) == 0 { rng.below(2) } else { none },
   }
 
-  match rng.below(40) {
+  match rng.below(56) {
     0..=1 => :write(anyone, period, timing)
     2..=6 => :revise(owner, pick, parts)
     7 => :delete(anyone, pick)
@@ -484,6 +587,13 @@ fn Model.draw(self, edit rng: random.Rng) -> Action {
     36 => :add_period(length)
     37 => :set_period(period, length)
     38 => :remove_period(period)
+    39..=42 => :restore(owner, pick, rng.below(4))
+    43..=45 => :revise(owner, pick, Parts { annotated: rng.below(2) })
+    46..=54 => :update(
+      borrower,
+      pick,
+      [none, none, some(Preference.mine), some(Preference.theirs)][rng.below(4)],
+    )
     else => :crash
   }
 }
@@ -506,7 +616,19 @@ const endings: List<(Text, Text)> = [
   ("borrow", "204 not_found already_yours"),
   ("edit_borrowed", "201 200 not_found withdrawn no_department"),
   ("edit_borrowed", "empty_edit no_such_period runs_over runs_short"),
+  ("restore", "200 not_found not_yours no_department no_such_period runs_over runs_short"),
+  ("update", "200 not_found not_forked withdrawn up_to_date both_changed no_such_period runs_over"),
   ("give_back", "204 not_found"),
+]
+
+// Even weighted actions seldom update or restore a plan whose period has just changed.
+const around_a_new_length: List<Action> = [
+  :revise(:ann, 1, Parts { annotated: 0 }),
+  :set_period(0, :reduced),
+  :update(:bo, 1, none),
+  :revise(:ann, 1, Parts { timing: :exact }),
+  :set_period(0, :usual),
+  :restore(:ann, 1, 0),
 ]
 
 // A plain `stet test` gives the test above only a few inputs, but runs all of this one. It also
@@ -514,11 +636,12 @@ const endings: List<(Text, Text)> = [
 test "the server agrees with the model on every way that a request can end" with scenarios {
   set_time_limit(5m)
   var rng = random.new(1), reached = Set<Text>()
-  for _ in 0..20 {
+  for run in 0..=20 {
     with_school(school => {
       var model = after_opening(school)
-      for _ in 0..50 {
-        action = model.draw(edit rng)
+      for step in 0..50 {
+        scripted = if run == 20 { around_a_new_length.get(step) } else { none }
+        action = scripted else model.draw(edit rng)
         if model.act(school, action) is some(reply) { reached.add(ending(action, reply)) }
         model.compare_all(school)
       }

@@ -1,0 +1,138 @@
+// A slow, plain merge, which is written from the ticket's words and calls none of the server's
+// code.
+import random
+import ./helpers { SentActivity }
+import ./locker/state { Lesson }
+import ./merging { Side }
+import ./timeline { Activity, Timeline }
+
+pub data ModelLesson { title: Text, period: Text, activities: List<SentActivity> }
+
+// `lesson` takes the borrower's side of any clash, unless theirs is preferred.
+pub data Merged { lesson: ModelLesson, clashes: List<Text> }
+
+fn outline_of(lesson: ModelLesson) -> Text {
+  "{lesson.period} {lesson.activities.map(activity => "{activity.title}/{activity.minutes}")}"
+}
+
+// The notes that `lesson` has for the activity that's at that place in `other`.
+fn notes_for(lesson: ModelLesson, other: ModelLesson, at: Int) -> Text? {
+  title = other.activities[at].title
+  nth = other.activities[..at].count(activity => activity.title == title)
+  lesson.activities.filter(activity => activity.title == title).get(nth)?.notes
+}
+
+data Part { was: Text?, mine: Text, theirs: Text }
+
+fn Part.clashes(self) -> Bool { @was != @mine and @was != @theirs and @mine != @theirs }
+
+fn Part.takes_theirs(self, prefers_theirs: Bool) -> Bool {
+  if @clashes() { prefers_theirs } else { @was != @theirs }
+}
+
+pub fn plain_merge(
+  base: ModelLesson?,
+  mine: ModelLesson,
+  theirs: ModelLesson,
+  prefers_theirs: Bool,
+) -> Merged {
+  title = Part { was: base?.title, mine: mine.title, theirs: theirs.title }
+  outline = Part {
+    was: base.map(it => outline_of(it)),
+    mine: outline_of(mine),
+    theirs: outline_of(theirs),
+  }
+
+  var clashes = List<Text>(), drops_my_notes = false
+  for at, activity in mine.activities {
+    was = if base is some(lesson) { notes_for(lesson, mine, at) } else { none }
+    if notes_for(theirs, mine, at) is some(notes) {
+      part = Part { was, mine: activity.notes, theirs: notes }
+      if part.clashes() { clashes.push("activities[{at}].notes") }
+    } else if was != activity.notes and outline.was != outline.theirs {
+      drops_my_notes = true
+    }
+  }
+
+  if outline.clashes() or drops_my_notes { clashes.insert(0, "outline") }
+  if title.clashes() { clashes.insert(0, "title") }
+
+  has_their_outline = if drops_my_notes {
+    prefers_theirs
+  } else {
+    outline.takes_theirs(prefers_theirs)
+  }
+
+  chosen = if has_their_outline { theirs } else { mine }
+  var lesson = copy chosen
+  lesson.title = if title.takes_theirs(prefers_theirs) { theirs.title } else { mine.title }
+  for at in 0..chosen.activities.size {
+    notes = Part {
+      was: if base is some(earlier) { notes_for(earlier, chosen, at) } else { none },
+      mine: notes_for(mine, chosen, at) else continue,
+      theirs: notes_for(theirs, chosen, at) else continue,
+    }
+
+    lesson.activities[at].notes = if notes.takes_theirs(prefers_theirs) {
+      notes.theirs
+    } else {
+      notes.mine
+    }
+  }
+
+  Merged { lesson, clashes }
+}
+
+// Makes a few small edits, from so few words that two sides often make the same one.
+fn varied(edit rng: random.Rng, from: ModelLesson, edit_count: Int) -> ModelLesson {
+  var lesson = copy from
+  for _ in 0..edit_count {
+    (at, word) = (rng.below(lesson.activities.size), ["a", "b", "c"][rng.below(3)])
+    match rng.below(10) {
+      0 => lesson.title = word
+      1 => lesson.period = word
+      2 => lesson.activities[at].minutes = 1 + rng.below(2)
+      3 => lesson.activities.swap(0, at)
+      4 => if lesson.activities.size > 1 { _ = lesson.activities.remove(at) }
+      5 => lesson.activities.insert(at, SentActivity { title: word, minutes: 1, notes: "" })
+      6 => lesson.activities[at].notes = ""
+      else => lesson.activities[at].notes = word
+    }
+  }
+
+  lesson
+}
+
+fn saved(lesson: ModelLesson) -> Lesson {
+  activities =
+    lesson.activities.map(it => Activity { title: it.title, minutes: it.minutes, notes: it.notes })
+  timeline = Timeline(activities.sum(it => it.minutes), activities) catch _ { panic("it fits") }
+  Lesson { title: lesson.title, period: lesson.period, timeline }
+}
+
+test "a merge agrees with the plain one" (seed: u8) {
+  var rng = random.new(seed)
+  activities = ["a", "b", "a"].map(title => SentActivity { title, minutes: 1, notes: "" })
+  for _ in 0..200 {
+    start = varied(edit rng, ModelLesson { title: "a", period: "a", activities }, 3)
+    mine = varied(edit rng, start, rng.below(5))
+    theirs = varied(edit rng, start, rng.below(5))
+    base = if rng.below(8) == 0 { none } else { some(start) }
+    for prefer in [none, some(Side.mine), some(Side.theirs)] {
+      expected = plain_merge(base, mine, theirs, prefer == :theirs)
+      draft = merging.merge(
+        base.map(it => saved(it)),
+        saved(mine),
+        saved(theirs),
+        prefer,
+      ) catch clash {
+        expect prefer is none and clash.parts == expected.clashes
+        continue
+      }
+
+      expect prefer is not none or expected.clashes == []
+      expect draft.title == expected.lesson.title and draft.period == expected.lesson.period
+      expect draft.activities == saved(expected.lesson).timeline.activities
+    }
+  }
+}
