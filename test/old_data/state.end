@@ -1,0 +1,2 @@
+
+4283405536 8225 20 2 4033
