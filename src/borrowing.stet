@@ -94,9 +94,9 @@ fn edit_and_reply(
   claim if excess != 0 {
     identical(state, old state) and (fails or result.status == 422)
   } else if forks.fork_of(old state, viewer.id, id) is some(fork) {
-    changes.is_revised(state, old state, fork, edits)
+    changes.is_revised(state, old state, fork, edits, stamp.time)
   } else {
-    forks.is_forked(state, old state, viewer.id, id, new_id, edits)
+    forks.is_forked(state, old state, viewer.id, id, new_id, edits, stamp.time)
       and (not (old state).is_valid() or access.is_private(state, viewer.id, new_id))
   }
 
@@ -125,7 +125,11 @@ fn update_and_reply(
   prefer: Side?,
   stamp: Stamp,
 ) -> Response {
-  claim if fails or result.status != 200 { identical(state, old state) }
+  claim if succeeds and result.status == 200 {
+    updates.is_updated(state, old state, viewer.id, id, prefer, stamp.time)
+  } else {
+    identical(state, old state)
+  }
 
   updates.update(edit state, viewer, id, prefer, stamp) catch failure {
     match failure {

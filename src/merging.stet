@@ -11,9 +11,48 @@ pub Side is Json
 // The names of the parts that clash.
 pub data Clash { parts: List<Text> }
 
+// Each part of `mine` is either as it was in the base, or still in the merged lesson.
+pub spec fn keeps_changes(
+  base: Lesson?,
+  mine: Lesson,
+  title: Str,
+  period: Str,
+  activities: [Activity],
+) -> Bool {
+  (base?.title == mine.title or title == mine.title)
+    and (has_outline(mine, period, activities)
+      or (base is some(was) and has_outline(mine, was.period, was.timeline.activities)))
+    and every at, activity in mine.timeline.activities {
+      key = key_at(mine.timeline.activities, at)
+      has_notes(activities, key, activity.notes)
+        or (base is some(was) and has_notes(was.timeline.activities, key, activity.notes))
+    }
+}
+
+spec fn has_outline(lesson: Lesson, period: Str, activities: [Activity]) -> Bool {
+  lesson.period == period and are_timed_alike(lesson.timeline.activities, activities)
+}
+
+spec fn are_timed_alike(one: [Activity], other: [Activity]) -> Bool {
+  one.size == other.size and every at in 0..one.size {
+    one[at].title == other[at].title and one[at].minutes == other[at].minutes
+  }
+}
+
+spec fn has_notes(activities: [Activity], key: Key, notes: Str) -> Bool {
+  any at in 0..activities.size {
+    key_at(activities, at) == key and activities[at].notes == notes
+  }
+}
+
 // Fails with a Clash if any part clashes and no side is preferred. With no base, every part that
 // differs clashes. The result isn't yet known to fit its period.
 pub fn merge(base: read Lesson?, mine: Lesson, theirs: Lesson, prefer: Side?) -> Draft {
+  claim if prefer is not none { succeeds }
+  claim if succeeds and prefer != :theirs {
+    keeps_changes(base, mine, result.title, result.period, result.activities)
+  }
+
   notes = Notes {
     base: if base is some(lesson) { notes_by_key(lesson.timeline.activities) } else { Map() },
     mine: notes_by_key(mine.timeline.activities),
@@ -35,11 +74,25 @@ pub fn merge(base: read Lesson?, mine: Lesson, theirs: Lesson, prefer: Side?) ->
 
   title = if (title_side else prefer) == :theirs { theirs.title } else { mine.title }
   outlined = if (outline_side else prefer) == :theirs { theirs } else { mine }
-  Draft {
-    title,
-    period: outlined.period,
-    activities: notes.fill(outlined.timeline.activities, prefer),
+  activities = notes.fill(outlined.timeline.activities, prefer)
+
+  // Notes that the borrower changed are taken, and the outline that's chosen has their activity.
+  prove every at, activity in mine.timeline.activities {
+    key = key_at(mine.timeline.activities, at)
+    if prefer != :theirs and notes.base.get(key) != activity.notes {
+      (notes.side(key) else prefer) != :theirs
+        and any place in 0..activities.size { key_at(outlined.timeline.activities, place) == key }
+    }
   }
+
+  prove every at, activity in mine.timeline.activities {
+    key = key_at(mine.timeline.activities, at)
+    if prefer != :theirs and notes.base.get(key) != activity.notes {
+      has_notes(activities, key, activity.notes)
+    }
+  }
+
+  Draft { title, period: outlined.period, activities }
 }
 
 // The side whose version of a part is taken, or none if they clash.
@@ -59,9 +112,44 @@ fn outline(lesson: Lesson) -> Outline {
 // An activity's title, and how many before it have the same one. Activities match if these do.
 type Key = (Text, Int)
 
+spec fn key_at(activities: [Activity], at: Int) -> Key {
+  require 0 <= at < activities.size
+
+  (activities[at].title, activities[..at].count(it => it.title == activities[at].title))
+}
+
+proof fn keys_differ(activities: [Activity], first: Int, second: Int) {
+  require 0 <= first < second < activities.size
+  claim key_at(activities, first) != key_at(activities, second)
+
+  prove activities[..second] == activities[..first] + activities[first..second]
+
+  count_join(
+    activities[..first],
+    activities[first..second],
+    it => it.title == activities[first].title,
+  )
+  count_range(activities[first..second], it => it.title == activities[first].title)
+  prove activities[first..second][0] == activities[first]
+}
+
+proof fn same_titles_count_alike(one: [Activity], other: [Activity], size: Int, title: Str) {
+  require are_timed_alike(one, other), 0 <= size <= one.size
+  claim one[..size].count(it => it.title == title) == other[..size].count(it => it.title == title)
+
+  if size > 0 { same_titles_count_alike(one, other, size - 1, title) }
+}
+
 fn keys_of(activities: [Activity]) -> List<Key> {
+  claim result.size == activities.size
+  claim every at, key in result { key == key_at(activities, at) }
+
   var keys = List<Key>(), seen = Map<Text, Int>()
-  for activity in activities {
+  for at, activity in activities {
+    invariant every title: Text {
+      (seen.get(title) else 0) == activities[..at].count(it => it.title == title)
+    }
+
     earlier = seen.get(activity.title) else 0
     keys.push((activity.title, earlier))
     seen[activity.title] = earlier + 1
@@ -71,8 +159,22 @@ fn keys_of(activities: [Activity]) -> List<Key> {
 }
 
 fn notes_by_key(activities: [Activity]) -> Map<Key, Text> {
+  claim every at, activity in activities { result.get(key_at(activities, at)) == activity.notes }
+  claim every key, text in result { has_notes(activities, key, text) }
+
   var notes = Map<Key, Text>()
-  for at, key in keys_of(activities) { notes[key] = activities[at].notes }
+  for at, key in keys_of(activities) {
+    invariant every done in 0..at {
+      notes.get(key_at(activities, done)) == activities[done].notes
+    }
+
+    prove every done in 0..at { key_at(activities, done) != key } by {
+      keys_differ(activities, done, at)
+    }
+
+    notes[key] = activities[at].notes
+  }
+
   notes
 }
 
@@ -91,10 +193,21 @@ fn Notes.theirs_drops_a_change(self) -> Bool {
 
 // Returns one side's activities, each with the notes that it takes.
 fn Notes.fill(self, activities: [Activity], prefer: Side?) -> List<Activity> {
+  claim are_timed_alike(activities, result)
+  claim every at, activity in result {
+    key = key_at(activities, at)
+    key_at(result, at) == key
+      and ((@side(key) else prefer) == :theirs or @mine.get(key) == activity.notes)
+  }
+
   var filled = List<Activity>()
   for at, key in keys_of(activities) {
     notes = if (@side(key) else prefer) == :theirs { @theirs[key] } else { @mine[key] }
     filled.push(Activity { ..activities[at], notes })
+  }
+
+  prove every at in 0..filled.size { key_at(filled, at) == key_at(activities, at) } by {
+    same_titles_count_alike(activities, filled, at, activities[at].title)
   }
 
   filled

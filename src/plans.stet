@@ -43,7 +43,7 @@ fn create_and_reply(
   }
 
   claim if excess == 0 {
-    changes.is_added(state, old state, viewer.id, id, draft)
+    changes.is_added(state, old state, viewer.id, id, draft, now)
   } else {
     identical(state, old state) and (fails or result.status == 422)
   }
@@ -83,7 +83,7 @@ pub fn edit_and_reply(
   }
 
   claim if excess == 0 {
-    changes.is_revised(state, old state, id, edits)
+    changes.is_revised(state, old state, id, edits, stamp.time)
   } else {
     identical(state, old state) and (fails or result.status == 422)
   }

@@ -89,7 +89,7 @@ fn restore_and_reply(
     excess = changes.revision_excess(old state, viewer.id, id, edits)
     (succeeds and result.status == 200) == (excess == 0)
       and if excess == 0 {
-        changes.is_revised(state, old state, id, edits)
+        changes.is_revised(state, old state, id, edits, stamp.time)
       } else {
         excess is not some(minutes) or (succeeds and lessons.tells_excess(result, minutes))
       }

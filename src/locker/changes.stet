@@ -14,7 +14,14 @@ pub spec fn draft_excess(state: State, teacher_id: Str, draft: Draft) -> Int? {
 }
 
 // The teacher has a new plan that's written from the draft, and nothing else is different.
-pub spec fn is_added(after: State, before: State, teacher_id: Str, id: Str, draft: Draft) -> Bool {
+pub spec fn is_added(
+  after: State,
+  before: State,
+  teacher_id: Str,
+  id: Str,
+  draft: Draft,
+  now: Moment,
+) -> Bool {
   after.changed_only_plan(before, id)
     and before.plans.row(id) is none
     and after.plans.row(id)?.owner == teacher_id
@@ -22,6 +29,7 @@ pub spec fn is_added(after: State, before: State, teacher_id: Str, id: Str, draf
     and lessons.is_written_from(made.lesson, draft)
     and made.revision == 1
     and made.credit is none
+    and made.saved_at == now
 }
 
 pub fn add_plan(edit state: State, viewer: Viewer, id: Str, draft: Draft, now: Moment) {
@@ -32,7 +40,7 @@ pub fn add_plan(edit state: State, viewer: Viewer, id: Str, draft: Draft, now: M
   }
 
   claim if fails { identical(state, old state) }
-  claim if succeeds { is_added(state, old state, viewer.id, id, draft) }
+  claim if succeeds { is_added(state, old state, viewer.id, id, draft, now) }
   claim if succeeds and (old state).is_valid() { access.is_private(state, viewer.id, id) }
 
   _ = access.department(state, viewer)
@@ -48,9 +56,9 @@ pub spec fn revision_excess(state: State, teacher_id: Str, id: Str, edits: Edits
   lessons.excess_after(state, plan.lesson, edits)
 }
 
-// The plan has the edits and its next revision, and its history has the last one. Nothing else is
-// different, except that its owner's history may have lost revisions.
-pub spec fn is_revised(after: State, before: State, id: Str, edits: Edits) -> Bool {
+// The plan has its next revision, and its history has the last one. Nothing else is different,
+// except that its owner's history may have lost revisions.
+pub spec fn has_next_revision(after: State, before: State, id: Str, now: Moment) -> Bool {
   identical(after, State { ..before, plans: after.plans, history: after.history })
     and after.plans.differs_only_at(before.plans, id)
     and before.plans.row(id)?.owner is some(owner)
@@ -58,9 +66,16 @@ pub spec fn is_revised(after: State, before: State, id: Str, edits: Edits) -> Bo
     and before.plan_at(id) is some(earlier)
     and history.has_added(after, before, owner, id, earlier)
     and after.plan_at(id) is some(later)
-    and lessons.has_edits(later.lesson, earlier.lesson, edits)
     and later.revision == earlier.revision + 1
     and later.credit == earlier.credit
+    and later.saved_at == now
+}
+
+pub spec fn is_revised(after: State, before: State, id: Str, edits: Edits, now: Moment) -> Bool {
+  has_next_revision(after, before, id, now)
+    and before.plan_at(id) is some(earlier)
+    and after.plan_at(id) is some(later)
+    and lessons.has_edits(later.lesson, earlier.lesson, edits)
 }
 
 pub fn revise(edit state: State, viewer: Viewer, id: Str, edits: Edits, stamp: Stamp) {
@@ -71,7 +86,7 @@ pub fn revise(edit state: State, viewer: Viewer, id: Str, edits: Edits, stamp: S
   }
 
   claim if fails { identical(state, old state) }
-  claim if succeeds { is_revised(state, old state, id, edits) }
+  claim if succeeds { is_revised(state, old state, id, edits, stamp.time) }
 
   plan = access.own_plan(state, viewer, id)
   _ = access.department(state, viewer)
@@ -118,7 +133,7 @@ pub fn delete_plan(edit state: State, viewer: Viewer, id: Str) {
   }
 
   state.shares.remove((viewer.id, id))
-  _ = state.history.remove_range(:under((viewer.id, id)))
+  history.delete(edit state, viewer, id)
   state.plans.remove(id)
 }
 

@@ -34,6 +34,7 @@ pub spec fn is_forked(
   id: Str,
   new_id: Str,
   edits: Edits,
+  now: Moment,
 ) -> Bool {
   identical(after, State { ..before, plans: after.plans, loans: after.loans })
     and after.loans.differs_only_at(before.loans, (teacher_id, id))
@@ -48,6 +49,7 @@ pub spec fn is_forked(
     and after.plan_at(new_id) is some(made)
     and lessons.has_edits(made.lesson, original.lesson, edits)
     and made.revision == 1
+    and made.saved_at == now
     and made.credit == Credit { plan: id, author, revision: original.revision }
 }
 
@@ -72,8 +74,8 @@ pub fn edit_borrowed(
   // A later edit is a revision of the copy, so it adds no plan.
   claim if succeeds {
     (old state).loans.row((viewer.id, id)) is some(loan) and match loan.fork {
-      some(fork) => changes.is_revised(state, old state, fork, edits)
-      none => is_forked(state, old state, viewer.id, id, new_id, edits)
+      some(fork) => changes.is_revised(state, old state, fork, edits, stamp.time)
+      none => is_forked(state, old state, viewer.id, id, new_id, edits, stamp.time)
     }
   }
 

@@ -25,10 +25,26 @@ pub fn revision(state: State, viewer: Viewer, id: Str, number: Int) -> Plan {
 // From the current one back.
 pub fn revisions(state: State, viewer: Viewer, id: Str) -> List<Plan> {
   claim succeeds == (state.plans.row(id)?.owner == viewer.id)
+  claim if succeeds {
+    every plan in result {
+      any number: Int { revision_at(state, viewer.id, id, number) == plan }
+    }
+  }
 
-  var found: List<Plan> = [current_revision(state, viewer, id)]
-  for row in state.history.all().under((viewer.id, id)).reversed() { found.push(row.value().plan) }
-  found
+  current = current_revision(state, viewer, id)
+  numbers = List.filled_by(max_revisions_per_plan, back => current.revision - 1 - back)
+  earlier = numbers.map(number => state.history.get((viewer.id, id, number)))
+  kept = earlier.filter_map(row => row?.plan)
+  prove revision_at(state, viewer.id, id, current.revision) == current
+  prove every back, row in earlier {
+    revision_at(state, viewer.id, id, numbers[back]) == row?.plan
+  }
+
+  prove every plan in kept {
+    any number: Int { revision_at(state, viewer.id, id, number) == plan }
+  }
+
+  [current] + kept
 }
 
 fn current_revision(state: State, viewer: Viewer, id: Str) -> Plan {
@@ -39,7 +55,7 @@ fn current_revision(state: State, viewer: Viewer, id: Str) -> Plan {
 pub spec fn has_added(after: State, before: State, owner: Str, id: Str, plan: Plan) -> Bool {
   every key: RevisionKey {
     if key.0 == owner and key.1 == id and key.2 == plan.revision {
-      after.history.row(key)?.plan == plan
+      before.history.row(key) is none and after.history.row(key)?.plan == plan
     } else {
       after.history.row(key) == before.history.row(key)
         or (key.0 == owner and after.history.row(key) is none)
@@ -49,6 +65,24 @@ pub spec fn has_added(after: State, before: State, owner: Str, id: Str, plan: Pl
 
 // Adds the revision that an edit replaces to its plan's history.
 internal fn keep(edit state: State, viewer: Viewer, id: Str, take plan: Plan, stamp: Stamp) {
+  require not state.history.has((viewer.id, id, plan.revision))
+  claim identical(state, State { ..old state, history: state.history })
+  claim has_added(state, old state, viewer.id, id, old plan)
+
+  // A revision is lost only to a limit, and to the teacher's only if it was replaced longest ago.
+  claim every key: RevisionKey {
+    if (old state).history.row(key) is some(lost) and state.history.row(key) is none {
+      (key.1 == id and key.2 == (old plan).revision - 20)
+        or ((old state).history.count_in(:under(viewer.id)) >= 2_000 and every other: RevisionKey {
+          if other.0 == viewer.id
+              and (old state).history.row(other) is some(kept)
+              and state.history.row(other) is not none {
+            lost.order <= kept.order
+          }
+        })
+    }
+  }
+
   state.history.remove((viewer.id, id, plan.revision - max_revisions_per_plan))
 
   // This comes second, since the plan's own limit may have just made room.
@@ -60,7 +94,30 @@ internal fn keep(edit state: State, viewer: Viewer, id: Str, take plan: Plan, st
 }
 
 fn replaced_longest_ago(state: State, viewer: Viewer) -> RevisionKey {
-  [oldest] = state.history.all_by(it => it.age).under(viewer.id).limit(1).keys()
+  claim result.0 == viewer.id
+  claim state.history.row(result) is some(oldest) and every other: RevisionKey {
+    if other.0 == viewer.id and state.history.row(other) is some(kept) {
+      oldest.order <= kept.order
+    }
+  }
+
+  [key] = state.history.all_by(it => it.age).under(viewer.id).limit(1).keys()
     else panic("a full history isn't empty")
-  oldest
+  key
+}
+
+internal fn delete(edit state: State, viewer: Viewer, id: Str) {
+  claim identical(state, State { ..old state, history: state.history })
+  claim every owner: Text, plan: Text, number: Int {
+    identical(
+      state.history.row((owner, plan, number)),
+      if owner == viewer.id and plan == id {
+        none
+      } else {
+        (old state).history.row((owner, plan, number))
+      },
+    )
+  }
+
+  _ = state.history.remove_range(:under((viewer.id, id)))
 }

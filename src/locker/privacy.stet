@@ -12,13 +12,11 @@ import ../merging { Clash, Side }
 import ../timeline { Misfit }
 
 // The two states may differ in any way, but for the school's public tables, this teacher's loans
-// and history, and the plans that they may see. So a plan that's hidden in one may be missing from
-// the other.
+// and the plans that they may see. So a plan that's hidden in one may be missing from the other.
 pub spec fn looks_same(one: State, other: State, teacher_id: Str) -> Bool {
   identical(one.periods, other.periods)
     and identical(one.departments, other.departments)
     and identical(one.teachers, other.teachers)
-    and has_same_history(one, other, teacher_id)
     and every id: Text {
       one.loans.row((teacher_id, id)) == other.loans.row((teacher_id, id))
         and may_see(one, teacher_id, id) == may_see(other, teacher_id, id)
@@ -42,13 +40,12 @@ spec fn has_same_plan(one: State, other: State, id: Str) -> Bool {
 }
 
 // Every pub function in this folder that takes a Viewer and reads a hidden table, but for the three
-// lists, which have claims of their own. Add a case for each new one.
+// lists and the two that read a history, which have claims of their own. Add a case for each new
+// one.
 pub type Call =
   | find_plan
   | plan
   | loan
-  | revision(Int)
-  | revisions
   | newer
   | add_plan(Draft)
   | revise(Edits)
@@ -82,8 +79,6 @@ fn make_call(
     :find_plan => return :plan(access.find_plan(state, viewer, id))
     :plan => return :plan(access.plan(state, viewer, id))
     :loan => return :loan(access.loan(state, viewer, id))
-    :revision(number) => return :revisions([history.revision(state, viewer, id, number)])
-    :revisions => return :revisions(history.revisions(state, viewer, id))
     :newer => return :newer(updates.newer(state, viewer, id))
     :add_plan(draft) => changes.add_plan(edit state, viewer, new_id, draft, stamp.time)
     :revise(edits) => changes.revise(edit state, viewer, id, edits, stamp)
@@ -134,8 +129,37 @@ pub fn hidden_rows_change_no_outcome(
   proof_only(not were_alike or identical(first, second))
 }
 
+// Reads one revision, or with no `number`, all of them.
+fn history_outcome(state: State, viewer: Viewer, id: Str, number: Int?) -> Outcome {
+  found: List<Plan> = match number {
+    some(wanted) => [history.revision(state, viewer, id, wanted)]
+    none => history.revisions(state, viewer, id)
+  } catch refusal {
+    return :refused(refusal)
+  }
+
+  :revisions(found)
+}
+
+// So does a read of a history, if the viewer's own is the same in both.
+pub fn hidden_rows_change_no_history(
+  one: State,
+  other: State,
+  viewer: Viewer,
+  id: Str,
+  number: Int?,
+) -> ProofOnly<Bool> fails nothing {
+  claim result
+
+  spec were_alike = looks_same(one, other, viewer.id) and has_same_history(one, other, viewer.id)
+  first = history_outcome(one, viewer, id, number)
+  second = history_outcome(other, viewer, id, number)
+  proof_only(not were_alike or identical(first, second))
+}
+
 // They still look the same afterward, so no call copies something hidden to where a later one
-// could read it.
+// could read it. Histories are left to `State.rules`, which lets one gain only its owner's own
+// plans.
 pub fn no_call_uncovers_a_row(
   edit one: State,
   edit other: State,
@@ -167,20 +191,12 @@ spec fn is_meant_to_show(
     :share => state.teachers.row(onlooker)?.department == state.teachers.row(teacher_id)?.department
     :edit_borrowed(_) | :update(_) =>
       state.loans.row((teacher_id, id))?.fork is some(fork) and may_see(state, onlooker, fork)
-    :find_plan
-      | :plan
-      | :loan
-      | :revision(_)
-      | :revisions
-      | :newer
-      | :add_plan(_)
-      | :borrow
-      | :give_back => false
+    :find_plan | :plan | :loan | :newer | :add_plan(_) | :borrow | :give_back => false
   }
 }
 
 // Any other call leaves the state looking as it did to them. So an owner can't tell that their plan
-// has been borrowed or forked.
+// has been borrowed or forked. No call at all changes someone else's history.
 pub fn private_work_goes_unnoticed(
   edit state: State,
   viewer: Viewer,
@@ -196,7 +212,9 @@ pub fn private_work_goes_unnoticed(
   _ = outcome_of(edit state, viewer, call, id, new_id, stamp)
   proof_only(
     if before.is_valid() and onlooker != viewer.id {
-      is_meant_to_show(before, viewer.id, call, id, onlooker) or looks_same(before, state, onlooker)
+      has_same_history(before, state, onlooker)
+        and (is_meant_to_show(before, viewer.id, call, id, onlooker)
+          or looks_same(before, state, onlooker))
     } else {
       true
     }

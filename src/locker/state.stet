@@ -318,7 +318,8 @@ pub State is saved_state.Stored {
     one_fork = plans.all_changes(before.plans, (id, was, now) => {
       if was is none and now is some(stored) and opened(stored).credit is some(credit) {
         key = (stored.owner, credit.plan)
-        before.loans.get(key) == Loan {}
+        before.loans.get(key) is some(loan)
+          and loan.fork is none
           and loans.get(key)?.fork == id
           and before.plans.get(credit.plan) is some(original)
           and original.owner == credit.author

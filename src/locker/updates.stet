@@ -32,9 +32,43 @@ pub fn newer(state: State, viewer: Viewer, id: Str) -> Int? {
   if latest > base { latest } else { none }
 }
 
+// The teacher's fork has one more revision, and its base is the original, which they may see.
+// Nothing else is different. Unless they preferred theirs, the fork still has all of their changes.
+pub spec fn is_updated(
+  after: State,
+  before: State,
+  teacher_id: Str,
+  id: Str,
+  prefer: Side?,
+  now: Moment,
+) -> Bool {
+  access.may_see(before, teacher_id, id)
+    and before.plan_at(id) is some(original)
+    and before.loans.row((teacher_id, id)) is some(loan)
+    and loan.fork is some(fork)
+    and before.plans.row(fork)?.owner == teacher_id
+    and changes.has_next_revision(State { ..after, loans: before.loans }, before, fork, now)
+    and after.loans.differs_only_at(before.loans, (teacher_id, id))
+    and after.loans.row((teacher_id, id))
+      == Loan { fork, base: Base { revision: original.revision, lesson: original.lesson } }
+    and before.plan_at(fork)?.lesson is some(mine)
+    and after.plan_at(fork)?.lesson is some(merged)
+    and (prefer == :theirs
+      or merging.keeps_changes(
+        loan.base?.lesson,
+        mine,
+        merged.title,
+        merged.period,
+        merged.timeline.activities,
+      ))
+}
+
 // Merges the plan `id` into the viewer's fork of it, as one edit, and moves the base.
 pub fn update(edit state: State, viewer: Viewer, id: Str, prefer: Side?, stamp: Stamp) {
   claim if fails { identical(state, old state) }
+  claim if succeeds {
+    is_updated(state, old state, viewer.id, id, prefer, stamp.time)
+  }
 
   loan = access.loan(state, viewer, id)
   fork = loan.fork else fail error.conflict(
