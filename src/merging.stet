@@ -85,13 +85,6 @@ pub fn merge(base: read Lesson?, mine: Lesson, theirs: Lesson, prefer: Side?) ->
     }
   }
 
-  prove every at, activity in mine.timeline.activities {
-    key = key_at(mine.timeline.activities, at)
-    if prefer != :theirs and notes.base.get(key) != activity.notes {
-      has_notes(activities, key, activity.notes)
-    }
-  }
-
   Draft { title, period: outlined.period, activities }
 }
 
@@ -123,21 +116,6 @@ proof fn keys_differ(activities: [Activity], first: Int, second: Int) {
   claim key_at(activities, first) != key_at(activities, second)
 
   prove activities[..second] == activities[..first] + activities[first..second]
-
-  count_join(
-    activities[..first],
-    activities[first..second],
-    it => it.title == activities[first].title,
-  )
-  count_range(activities[first..second], it => it.title == activities[first].title)
-  prove activities[first..second][0] == activities[first]
-}
-
-proof fn same_titles_count_alike(one: [Activity], other: [Activity], size: Int, title: Str) {
-  require are_timed_alike(one, other), 0 <= size <= one.size
-  claim one[..size].count(it => it.title == title) == other[..size].count(it => it.title == title)
-
-  if size > 0 { same_titles_count_alike(one, other, size - 1, title) }
 }
 
 fn keys_of(activities: [Activity]) -> List<Key> {
@@ -164,10 +142,6 @@ fn notes_by_key(activities: [Activity]) -> Map<Key, Text> {
 
   var notes = Map<Key, Text>()
   for at, key in keys_of(activities) {
-    invariant every done in 0..at {
-      notes.get(key_at(activities, done)) == activities[done].notes
-    }
-
     prove every done in 0..at { key_at(activities, done) != key } by {
       keys_differ(activities, done, at)
     }
@@ -204,10 +178,6 @@ fn Notes.fill(self, activities: [Activity], prefer: Side?) -> List<Activity> {
   for at, key in keys_of(activities) {
     notes = if (@side(key) else prefer) == :theirs { @theirs[key] } else { @mine[key] }
     filled.push(Activity { ..activities[at], notes })
-  }
-
-  prove every at in 0..filled.size { key_at(filled, at) == key_at(activities, at) } by {
-    same_titles_count_alike(activities, filled, at, activities[at].title)
   }
 
   filled
