@@ -174,6 +174,20 @@ pub fn no_call_uncovers_a_row(
   spec were_alike = one.is_valid() and other.is_valid() and looks_same(one, other, viewer.id)
   _ = outcome_of(edit one, viewer, call, id, new_id, stamp)
   _ = outcome_of(edit other, viewer, call, id, new_id, stamp)
+
+  // Without these two steps, the proof takes nearly a minute.
+  prove every plan: Text {
+    if were_alike {
+      one.loans.row((viewer.id, plan)) == other.loans.row((viewer.id, plan))
+    }
+  }
+
+  prove every plan: Text {
+    if were_alike {
+      may_see(one, viewer.id, plan) == may_see(other, viewer.id, plan)
+    }
+  }
+
   proof_only(not were_alike or looks_same(one, other, viewer.id))
 }
 
