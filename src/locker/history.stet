@@ -51,16 +51,32 @@ fn current_revision(state: State, viewer: Viewer, id: Str) -> Plan {
   access.own_plan(state, viewer, id, refusal: "Only its owner can see this plan's history.")
 }
 
-// The history has gained this revision and no other. Any that it has lost are the same owner's.
+// The history has gained this revision and no other. Any that it has lost are the same owner's, and
+// were past a limit.
 pub spec fn has_added(after: State, before: State, owner: Str, id: Str, plan: Plan) -> Bool {
   every key: RevisionKey {
     if key.0 == owner and key.1 == id and key.2 == plan.revision {
       before.history.row(key) is none and after.history.row(key)?.plan == plan
     } else {
       after.history.row(key) == before.history.row(key)
-        or (key.0 == owner and after.history.row(key) is none)
+        or (key.0 == owner
+          and after.history.row(key) is none
+          and is_past_a_limit(before, key, id, plan.revision))
     }
   }
+}
+
+// As revision `number` of the plan `id` is replaced, the one at `key` would be its 21st earlier
+// one, or it's the oldest of a teacher who has 2,000.
+spec fn is_past_a_limit(state: State, key: RevisionKey, id: Str, number: Int) -> Bool {
+  (key.1 == id and key.2 == number - 20)
+    or (state.history.count_in(:under(key.0)) >= 2_000
+      and state.history.row(key) is some(lost)
+      and every other: RevisionKey {
+        if other.0 == key.0 and state.history.row(other) is some(kept) {
+          lost.order <= kept.order or (other.1 == id and other.2 == number - 20)
+        }
+      })
 }
 
 // Adds the revision that an edit replaces to its plan's history.
@@ -68,20 +84,6 @@ internal fn keep(edit state: State, viewer: Viewer, id: Str, take plan: Plan, st
   require not state.history.has((viewer.id, id, plan.revision))
   claim identical(state, State { ..old state, history: state.history })
   claim has_added(state, old state, viewer.id, id, old plan)
-
-  // A revision is lost only to a limit, and to the teacher's only if it was replaced longest ago.
-  claim every key: RevisionKey {
-    if (old state).history.row(key) is some(lost) and state.history.row(key) is none {
-      (key.1 == id and key.2 == (old plan).revision - 20)
-        or ((old state).history.count_in(:under(viewer.id)) >= 2_000 and every other: RevisionKey {
-          if other.0 == viewer.id
-              and (old state).history.row(other) is some(kept)
-              and state.history.row(other) is not none {
-            lost.order <= kept.order
-          }
-        })
-    }
-  }
 
   state.history.remove((viewer.id, id, plan.revision - max_revisions_per_plan))
 
