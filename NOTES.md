@@ -1,7 +1,7 @@
 # Notes
 
 ## Open questions
-- **If both sides add the same activity, and only one gives it notes, does an update clash?** The base has nothing to compare those notes with, so for now it does, and the borrower chooses. The alternative is to take the notes that were written.
+- **Should `/borrowed` find a loan by an original that the borrower may no longer see?** The ticket goes by the original's current title, and leaves out only a deleted one. But a borrower could then spell out a private plan's title by searching, against rule 3. So for now an original that's withdrawn, or in another department, has no title to match, like a deleted one. The alternative is to store the title that it had when it was last shared with them, and match that.
 
 ## What must always hold
 1. A plan is saved only when its activities fill the period exactly, and a refusal tells me how many minutes I'm over or short.
@@ -14,6 +14,8 @@
 8. A kept revision reads exactly as I saved it, and only I can see my history.
 9. An update never loses a change of mine unless I prefer theirs, never alters the original, and tells me nothing of an original that I may not see.
 10. A refused restore or update changes nothing, including the history and the base.
+11. Paging through a search gives me every match once, in the list's usual order, and each reads exactly as it does in the whole list.
+12. Searching changes nothing, and a list without `q` is the whole list.
 
 ## Other rules
 - Anyone can join, under any free name, even one that looks like another's. Until the administrator assigns them to a department, they can't write, share or browse plans. So the administrator should ask a teacher for the id that `GET /me` gives them, and not go by the name.
@@ -32,6 +34,9 @@
 - A plan keeps 20 earlier revisions, and a teacher 2,000 in all. Past a limit, that plan or teacher loses the one replaced longest ago, even if the clock has been set back. An edit that meets both limits drops only its own plan's oldest.
 - Deleting a plan deletes its history, and a fork has only its own. The current revision can be restored like any other.
 - A fork's base is the original as it was at the fork or the last update, even if the owner's history has dropped that revision. Restoring doesn't move it back.
+- If both sides add the same activity, and only one gives it notes, the update clashes.
 - An update's 64 KiB are 65,536 bytes of UTF-8. A clash is reported before that limit, and that limit before a result that doesn't fit its period.
 - A plan saved before histories were kept has one that starts at its revision of that time, with a null `saved_at`. A fork from then has no base, so its `newer` goes by its credit's revision, and in its first update every part that differs clashes.
+- A search compares text as periods' names are compared. So "STRASSE" finds "Straße", and an accented letter is the same whether it's typed as one character or two. An accent also counts on a letter that has no single character for it, so "x" doesn't find "x̄".
+- Any white space at either end of `q` is dropped, including tabs and no-break spaces. Its 200 characters are counted as a title's are. Lists other than `/plans`, `/shared` and `/borrowed` ignore `q`.
 - The server doesn't check at startup that its saved tables are in step.
