@@ -5,6 +5,7 @@ import ./locker/access { Viewer }
 import ./locker/changes
 import ./lessons { Draft, Edits }
 import ./paging { Listing, Wanted }
+import ./searching { Query, Search }
 import ./locker/state { database, Stamp, stamp_for, State }
 import ./timeline { Misfit }
 import ./views { PlanView }
@@ -17,9 +18,15 @@ pub fn add_routes(edit router: http.Router<Text>) {
   router.write("DELETE /plans/:id", delete)
 }
 
-fn list(caller: SignedIn<Text>, request: Request, wanted: Wanted) -> Listing<PlanView> {
+fn list(
+  caller: SignedIn<Text>,
+  request: Request,
+  wanted: Wanted,
+  query: Query,
+) -> Listing<PlanView> {
   database.read(request, state => {
-    access.own_plans(state, access.viewer_for(caller), wanted, plan => views.summary(state, plan))
+    viewer = access.viewer_for(caller)
+    access.own_plans(state, viewer, wanted, Search(query.q), plan => views.summary(state, plan))
   })
 }
 

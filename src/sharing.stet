@@ -4,6 +4,7 @@ import server/verbs { Verbs }
 import ./locker/access
 import ./locker/changes
 import ./paging { Listing, Wanted }
+import ./searching { Query, Search }
 import ./locker/state { database }
 import ./views { PlanView }
 
@@ -27,9 +28,14 @@ fn withdraw(caller: SignedIn<Text>, request: Request, id: Str) -> Response {
   })
 }
 
-fn browse(caller: SignedIn<Text>, request: Request, wanted: Wanted) -> Listing<PlanView> {
+fn browse(
+  caller: SignedIn<Text>,
+  request: Request,
+  wanted: Wanted,
+  query: Query,
+) -> Listing<PlanView> {
   database.read(request, state => {
     viewer = access.viewer_for(caller)
-    access.shared_plans(state, viewer, wanted, plan => views.summary(state, plan))
+    access.shared_plans(state, viewer, wanted, Search(query.q), plan => views.summary(state, plan))
   })
 }

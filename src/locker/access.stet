@@ -4,6 +4,7 @@ import server/http
 import server/private_rows
 import server/saved_state { Tx }
 import ../paging { Listing, Wanted }
+import ../searching { Search }
 import ./state { admin_role, Loan, Plan, State }
 
 // A staff route has already refused everyone else. The rules judge a change by `tx.role`, though,
@@ -121,11 +122,18 @@ internal fn original(state: State, viewer: Viewer, id: Str) -> Visible {
     else fail error.conflict("That plan is no longer shared with you.", code: "withdrawn")
 }
 
+// The plan, if the viewer may see it and its title matches.
+fn find_match(state: State, viewer: Viewer, id: Str, search: Search) -> Visible? {
+  found = try find_plan(state, viewer, id)
+  if search.matches(found.plan.lesson.title) { found } else { none }
+}
+
 // Each list looks its rows up as the viewer, so a walk that's too wide can't show anything more.
 pub fn own_plans<T: Owned>(
   state: State,
   viewer: Viewer,
   wanted: Wanted,
+  search: Search,
   describe: fn(Visible) -> T,
 ) -> Listing<T> {
   claim every item in result.items {
@@ -136,7 +144,7 @@ pub fn own_plans<T: Owned>(
 
   rows = state.plans.all_with_key(it => it.owner, viewer.id)
   paging.listing(rows.page(wanted.from, wanted.limit, (id, _) => {
-    describe(try find_plan(state, viewer, id))
+    describe(try find_match(state, viewer, id, search))
   }))
 }
 
@@ -144,6 +152,7 @@ pub fn shared_plans<T: Owned>(
   state: State,
   viewer: Viewer,
   wanted: Wanted,
+  search: Search,
   describe: fn(Visible) -> T,
 ) -> Listing<T> {
   claim if succeeds {
@@ -156,7 +165,7 @@ pub fn shared_plans<T: Owned>(
 
   rows = state.shares.all_with_key(it => it.department, department(state, viewer))
   paging.listing(rows.page(wanted.from, wanted.limit, ((_, id), _) => {
-    describe(try find_plan(state, viewer, id))
+    describe(try find_match(state, viewer, id, search))
   }))
 }
 

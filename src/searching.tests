@@ -1,0 +1,133 @@
+import server/scenarios { Reply, TestClient }
+import ./helpers { School, activity, created_id, edit_json, with_school }
+
+test "case is ignored as it is in periods' names" {
+  expect Search("STRASSE").matches("Die Straße") and Search("ß").matches("STRASSE")
+  expect Search("ΚΟΣ").matches("κοσμος") and Search("ΜΟΣ").matches("κοσμος")
+}
+
+test "accents count, however they're typed" {
+  title = each("Café", "Cafe\u{301}")
+  expect Search(each("CAFÉ", "CAFE\u{301}")).matches(title)
+  expect not Search("cafe").matches(title) and not Search(title).matches("Cafe")
+}
+
+test "an accent counts on a letter that has no single character for it" {
+  expect not Search("x").matches("Find x\u{304}") and Search("X\u{304}").matches("Find x\u{304}")
+  expect Search("x").matches("x\u{304} and x")
+  expect Search("x\u{304}x").matches("x\u{304}x\u{304}x")
+}
+
+test "only the white space at either end is dropped" {
+  expect Search("\u{a0}\tcell w\n").matches("Plant cell walls")
+  expect not Search("cell  w").matches("Plant cell walls")
+  expect Search(" \u{a0}\t").is_blank()
+}
+
+test "a title finds itself" (title: Text) { expect Search(title).matches(title) }
+
+const all_five: List<Text> = ["Cells", "Forces", "Plant cell walls", "Énergie", "100% yield"]
+const no_matches = `{"items":[],"next":null}`
+
+fn share_quiz(school: School, title: Str) -> Text {
+  draft = edit_json([activity("Quiz", 50, "In pairs")], title, school.single)
+  id = created_id(school.ann.post("/plans", draft))
+  expect school.ann.put("/plans/{id}/share", "").status() == 204
+  id
+}
+
+// Ann has shared `all_five`, and Bo has borrowed the first three. The scene is given their ids.
+fn with_five_plans(scene: fn(School, [Text])) {
+  with_school(school => {
+    ids = all_five.map(title => share_quiz(school, title))
+    for id in ids[..3] { expect school.bo.put("/borrowed/{id}", "").status() == 204 }
+    scene(school, ids)
+  })
+}
+
+fn search(teacher: TestClient, path: Str, q: Str, limit: Int = 50, from: Str = "") -> Reply {
+  teacher.get("{path}?q={q.percent_encode()}&limit={limit}&from={from}")
+}
+
+fn titles(page: Reply) -> List<Text> {
+  List.filled_by(page.int_at("items.size"), i => page.text_at("items.{i}.title"))
+}
+
+test "a search finds a piece of a title, in any case" with scenarios {
+  with_five_plans((school, _) => {
+    for (teacher, path) in [(school.ann, "/plans"), (school.bo, "/shared")] {
+      for q in ["cell", "CELL", " cell "] {
+        expect titles(search(teacher, path, q)) == ["Cells", "Plant cell walls"]
+      }
+
+      expect titles(search(teacher, path, "cell w")) == ["Plant cell walls"]
+      expect titles(teacher.get("{path}?q=cell+w")) == ["Plant cell walls"]
+      expect search(teacher, path, "plant walls").body == no_matches
+    }
+  })
+}
+
+test "a search is for plain text, with its accents, in titles alone" with scenarios {
+  with_five_plans((school, _) => {
+    for q in ["ÉNER", "éner"] {
+      expect titles(search(school.bo, "/shared", q)) == ["Énergie"]
+    }
+
+    expect titles(search(school.bo, "/shared", "%")) == ["100% yield"]
+    for q in ["energie", "c.ll", "*", "Quiz", "pairs", "ann"] {
+      expect search(school.bo, "/shared", q).body == no_matches
+    }
+  })
+}
+
+test "a blank search is the whole list" with scenarios {
+  with_five_plans((school, _) => {
+    for (teacher, path) in [(school.ann, "/plans"), (school.bo, "/shared")] {
+      whole = teacher.get(path)
+      expect titles(whole) == all_five
+      for q in ["", "   "] { expect search(teacher, path, q).body == whole.body }
+    }
+  })
+}
+
+test "a search has at most 200 characters, counting its spaces" with scenarios {
+  with_five_plans((school, _) => {
+    for path in ["/plans", "/shared"] {
+      longest = search(school.bo, path, "é".repeat(200))
+      expect longest.status() == 200 and longest.body == no_matches
+      for q in ["é".repeat(201), " ".repeat(201), "cell".pad_end(201)] {
+        refusal = search(school.bo, path, q)
+        expect refusal.status() == 400 and refusal.text_at("field") == "q"
+      }
+    }
+  })
+}
+
+test "the other lists ignore a search" with scenarios {
+  with_five_plans((school, ids) => {
+    paths: List<Text> = ["/periods", "/departments", "/teachers", "/plans/{ids[0]}/revisions"]
+    for path in paths {
+      reader = if path == "/teachers" { school.head } else { school.ann }
+      expect search(reader, path, "é".repeat(201)).json_at("items")
+        == reader.get(path).json_at("items")
+    }
+  })
+}
+
+test "pages count matches, however far apart they are" with scenarios {
+  set_time_limit(5m)
+  with_five_plans((school, _) => {
+    for number in 1..=1_995 { _ = share_quiz(school, "Lesson {number}") }
+
+    first = search(school.bo, "/shared", "lesson 199", 4)
+    expect titles(first) == ["Lesson 199", "Lesson 1990", "Lesson 1991", "Lesson 1992"]
+    second = search(school.bo, "/shared", "lesson 199", 4, first.text_at("next"))
+    expect titles(second) == ["Lesson 1993", "Lesson 1994", "Lesson 1995"]
+
+    latest = search(school.bo, "/shared", "lesson 1995", 1)
+    expect titles(latest) == ["Lesson 1995"]
+    earliest = search(school.bo, "/shared", "cell", 2)
+    expect titles(earliest) == ["Cells", "Plant cell walls"]
+    for page in [second, latest, earliest] { expect page.json_at("next") == "null" }
+  })
+}
