@@ -10,6 +10,7 @@ import ./locker/updates
 import ./lessons { Edits }
 import ./merging { Clash, Side }
 import ./paging { Listing, Wanted }
+import ./searching { Query, Search }
 import ./locker/state { database, Loan, Stamp, stamp_for, State }
 import ./timeline { Misfit }
 import ./views { PlanView }
@@ -49,10 +50,17 @@ fn view(
   }
 }
 
-fn list(caller: SignedIn<Text>, request: Request, wanted: Wanted) -> Listing<LoanView> {
+fn list(
+  caller: SignedIn<Text>,
+  request: Request,
+  wanted: Wanted,
+  query: Query,
+) -> Listing<LoanView> {
   database.read(request, state => {
     viewer = access.viewer_for(caller)
-    access.loans(state, viewer, wanted, (id, loan) => view(state, viewer, id, loan, views.summary))
+    access.loans(state, viewer, wanted, Search(query.q), (id, loan) => {
+      view(state, viewer, id, loan, views.summary)
+    })
   })
 }
 

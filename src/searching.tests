@@ -1,5 +1,6 @@
+import json { Json }
 import server/scenarios { Reply, TestClient }
-import ./helpers { School, activity, created_id, edit_json, with_school }
+import ./helpers { School, activity, created_id, edit_json, id_of, set_department, with_school }
 
 test "case is ignored as it is in periods' names" {
   expect Search("STRASSE").matches("Die Straße") and Search("ß").matches("STRASSE")
@@ -49,13 +50,23 @@ fn search(teacher: TestClient, path: Str, q: Str, limit: Int = 50, from: Str = "
   teacher.get("{path}?q={q.percent_encode()}&limit={limit}&from={from}")
 }
 
+// A plan has a title, and a loan has a plan unless it's withdrawn.
+data Item is Json { title: Text?, plan: Titled? }
+data Titled is Json { title: Text }
+
 fn titles(page: Reply) -> List<Text> {
-  List.filled_by(page.int_at("items.size"), i => page.text_at("items.{i}.title"))
+  items = json.decode<List<Item>>(page.json_at("items"))
+  items.map(item => copy (item.title else item.plan?.title else "(withdrawn)"))
+}
+
+fn retitle(teacher: TestClient, path: Str, title: Str) {
+  expect teacher.patch(path, json.encode(Titled { title })).status() is 200 | 201
 }
 
 test "a search finds a piece of a title, in any case" with scenarios {
   with_five_plans((school, _) => {
-    for (teacher, path) in [(school.ann, "/plans"), (school.bo, "/shared")] {
+    (ann, bo) = (school.ann, school.bo)
+    for (teacher, path) in [(ann, "/plans"), (bo, "/shared"), (bo, "/borrowed")] {
       for q in ["cell", "CELL", " cell "] {
         expect titles(search(teacher, path, q)) == ["Cells", "Plant cell walls"]
       }
@@ -92,7 +103,7 @@ test "a blank search is the whole list" with scenarios {
 
 test "a search has at most 200 characters, counting its spaces" with scenarios {
   with_five_plans((school, _) => {
-    for path in ["/plans", "/shared"] {
+    for path in ["/plans", "/shared", "/borrowed"] {
       longest = search(school.bo, path, "é".repeat(200))
       expect longest.status() == 200 and longest.body == no_matches
       for q in ["é".repeat(201), " ".repeat(201), "cell".pad_end(201)] {
@@ -129,5 +140,76 @@ test "pages count matches, however far apart they are" with scenarios {
     earliest = search(school.bo, "/shared", "cell", 2)
     expect titles(earliest) == ["Cells", "Plant cell walls"]
     for page in [second, latest, earliest] { expect page.json_at("next") == "null" }
+  })
+}
+
+test "a loan is found by its original's current title, and by its fork's" with scenarios {
+  with_five_plans((school, ids) => {
+    (ann, bo, cells) = (school.ann, school.bo, ids[0])
+    retitle(bo, "/borrowed/{cells}", "Year 7 starter")
+    for q in ["starter", "cells"] {
+      found = search(bo, "/borrowed", q)
+      expect titles(found) == ["Year 7 starter"] and found.text_at("items.0.status") == "forked"
+    }
+
+    retitle(ann, "/plans/{cells}", "Microscopes")
+    behind = search(bo, "/borrowed", "micro")
+    expect titles(behind) == ["Year 7 starter"] and behind.int_at("items.0.newer") == 2
+    expect search(bo, "/borrowed", "cells").body == no_matches
+  })
+}
+
+test "among plans, a fork goes by its own title alone" with scenarios {
+  with_five_plans((school, ids) => {
+    bo = school.bo
+    retitle(bo, "/borrowed/{ids[0]}", "Year 7 starter")
+    expect bo.put("/plans/{bo.get("/plans").text_at("items.0.id")}/share", "").status() == 204
+    for path in ["/plans", "/shared"] {
+      expect titles(search(bo, path, "starter")) == ["Year 7 starter"]
+      expect not titles(search(bo, path, "cells")).has("Year 7 starter")
+    }
+
+    expect search(bo, "/plans", "cells").body == no_matches
+  })
+}
+
+test "a loan is found once, and not by a deleted original" with scenarios {
+  with_five_plans((school, ids) => {
+    bo = school.bo
+    retitle(bo, "/borrowed/{ids[1]}", "Forces for Year 8")
+    retitle(bo, "/borrowed/{ids[0]}", "Mine")
+    for id in [ids[0], ids[2]] { expect school.ann.delete("/plans/{id}").status() == 204 }
+
+    expect titles(search(bo, "/borrowed", "forces")) == ["Forces for Year 8"]
+    expect titles(search(bo, "/borrowed", "mine")) == ["Mine"]
+    expect search(bo, "/borrowed", "cell").body == no_matches
+    for q in ["", "   "] {
+      expect titles(search(bo, "/borrowed", q)) == ["Mine", "Forces for Year 8", "(withdrawn)"]
+    }
+  })
+}
+
+test "an original that the borrower may not see has no title to match" with scenarios {
+  with_five_plans((school, ids) => {
+    (ann, bo, forces) = (school.ann, school.bo, ids[1])
+    has_fork = each(false, true)
+    if has_fork { retitle(bo, "/borrowed/{forces}", "Mine") }
+    _ = match each(0..3) {
+      0 => ann.delete("/plans/{forces}/share")
+      1 => set_department(school.head, id_of(ann), school.history)
+      else => set_department(school.head, id_of(bo), school.history)
+    }
+
+    expect search(bo, "/borrowed", "forces").body == no_matches
+    retitle(ann, "/plans/{forces}", "Exam answers")
+    expect search(bo, "/borrowed", "exam").body == no_matches
+    expect titles(search(bo, "/borrowed", "mine")).has("Mine") == has_fork
+
+    for teacher in [ann, bo] {
+      _ = set_department(school.head, id_of(teacher), school.science)
+    }
+
+    expect ann.put("/plans/{forces}/share", "").status() == 204
+    expect search(bo, "/borrowed", "exam").text_at("items.0.id") == forces
   })
 }

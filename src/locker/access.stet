@@ -128,6 +128,16 @@ fn find_match(state: State, viewer: Viewer, id: Str, search: Search) -> Visible?
   if search.matches(found.plan.lesson.title) { found } else { none }
 }
 
+// The viewer's loan, if its original or its fork matches. An original that's hidden from them has
+// no title to match, or they could spell it out by searching.
+fn find_loan_match(state: State, viewer: Viewer, id: Str, search: Search) -> Loan? {
+  own = try state.loans.get((viewer.id, id))
+  is_match = search.is_blank()
+    or find_match(state, viewer, id, search) is not none
+    or (own.fork is some(fork) and find_match(state, viewer, fork, search) is not none)
+  if is_match { own } else { none }
+}
+
 // Each list looks its rows up as the viewer, so a walk that's too wide can't show anything more.
 pub fn own_plans<T: Owned>(
   state: State,
@@ -173,6 +183,7 @@ pub fn loans<T: Owned>(
   state: State,
   viewer: Viewer,
   wanted: Wanted,
+  search: Search,
   describe: fn(Str, Loan) -> T,
 ) -> Listing<T> {
   claim every item in result.items {
@@ -183,6 +194,6 @@ pub fn loans<T: Owned>(
 
   rows = state.loans.all().under(viewer.id)
   paging.listing(rows.page(wanted.from, wanted.limit, ((_, id), _) => {
-    describe(id, try state.loans.get((viewer.id, id)))
+    describe(id, try find_loan_match(state, viewer, id, search))
   }))
 }
