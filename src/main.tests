@@ -70,6 +70,11 @@ fn try_updates(outsiders: [TestClient], id: Str) {
   }
 }
 
+// Nor does it know what to search for.
+fn searches_for(word: Str) -> List<Text> {
+  ["/plans", "/shared", "/borrowed"].map(path => "{path}?q={word}&limit=1")
+}
+
 // This runs in two worlds, and Ann writes her plan in only one. The others then try every route,
 // and the test fails if they're sent anything different.
 test "nobody else can tell that Ann has a private plan" with scenarios {
@@ -81,6 +86,7 @@ test "nobody else can tell that Ann has a private plan" with scenarios {
       outsiders: [school.bo, school.cy, school.head, anonymous()],
       () => school.ann.post("/plans", plan_json("Cells", school.single, [50])),
     )
+    worlds.also_get(searches_for("cells"))
     guess_passwords(school)
   })
 }
@@ -95,6 +101,7 @@ test "no other department can tell that Ann has shared a plan" with scenarios {
       outsiders: [school.cy, school.head, anonymous()],
       () => school.ann.put("/plans/{plan}/share", ""),
     )
+    worlds.also_get(searches_for("cells"))
     guess_passwords(school)
   })
 }
@@ -117,6 +124,7 @@ test "a borrower can't tell that Ann has revised a plan that she withdrew" with 
     )
     try_updates([school.bo], plan)
     _ = school.bo.patch("/borrowed/{plan}", retimed([50]))
+    worlds.also_get(searches_for("exam"))
     guess_passwords(school)
   })
 }
@@ -143,6 +151,7 @@ test "Ann can't tell that Bo has borrowed her plan and made a private fork" with
       }
     }
 
+    worlds.also_get(searches_for("cells"))
     guess_passwords(school)
   })
 }
@@ -168,6 +177,7 @@ test "a borrower can't tell a plan that was deleted from one that was withdrawn"
     // The minutes in a refusal would give away the hidden plan's period.
     for outsider in [school.bo, school.cy] { _ = outsider.patch("/borrowed/{plan}", retimed([1])) }
     try_updates([school.bo, school.cy], plan)
+    worlds.also_get(searches_for("cells"))
     guess_passwords(school)
   })
 }
@@ -192,6 +202,7 @@ test "a borrower who has left the department can't tell what Ann does there" wit
 
     _ = school.bo.patch("/borrowed/{plan}", retimed([1]))
     try_updates([school.bo], plan)
+    worlds.also_get(searches_for("exam"))
     guess_passwords(school)
   })
 }
@@ -209,6 +220,7 @@ test "a borrower can't tell what Ann shares once she has left the department" wi
     )
     _ = school.bo.patch("/borrowed/{plan}", retimed([1]))
     try_updates([school.bo], plan)
+    worlds.also_get(searches_for("cells"))
     guess_passwords(school)
   })
 }
@@ -230,6 +242,7 @@ test "a borrower can't tell what's in the history of a plan that they can see" w
     worlds.also_get(["/plans/{plan}/revisions/2"])
     _ = send_restore(school.bo, plan, 2)
     try_updates([school.bo], plan)
+    worlds.also_get(searches_for("exam"))
     guess_passwords(school)
   })
 }

@@ -447,13 +447,17 @@ fn Model.act(edit self, school: School, action: Action) -> Reply? {
   }
 }
 
-// Reads a whole list, in pages that are small enough for it to need several.
-fn read_list<T: Json + Owned>(teacher: TestClient, path: Str) -> List<T> {
+// Reads a whole list, in pages that are small enough for it to need several. Only the last may be
+// short, and only the first empty. `query` is added to each page's address.
+fn read_list<T: Json + Owned>(teacher: TestClient, path: Str, query: Str = "") -> List<T> {
   var items = List<T>(), from: Text = ""
   loop {
-    page = teacher.get("{path}?limit=2&from={from}")
+    page = teacher.get("{path}?limit=2&from={from}{query}")
+    size = page.int_at("items.size")
+    expect size <= 2 and (size > 0 or items.is_empty())
     items.append(json.decode_strict<List<T>>(page.json_at("items")))
     if page.json_at("next") == "null" { return items }
+    expect size == 2
     from = page.text_at("next")
   }
 }
@@ -462,6 +466,38 @@ fn read_list<T: Json + Owned>(teacher: TestClient, path: Str) -> List<T> {
 fn Model.expect_listed(self, teacher: TestClient, path: Str, plans: [ModelPlan]) {
   expect read_list<ShownPlan>(teacher, path).sorted_by(plan => plan.id[..])
     == plans.map(plan => @summary(plan)).sorted_by(plan => plan.id[..])
+}
+
+// The search has to give the whole list's items that have these ids, in that list's order.
+fn expect_found(teacher: TestClient, path: Str, q: Str, ids: [Text]) {
+  whole = read_list<json.Tree>(teacher, path)
+  expect read_list<json.Tree>(teacher, path, "&q={q.percent_encode()}")
+    == whole.filter(item => ids.has(item.at("id").text()))
+}
+
+// The model's titles are all ASCII.
+fn Model.is_found(self, who: Who, plan: ModelPlan, q: Str) -> Bool {
+  @sees(who, plan) and plan.lesson.title.lower_ascii().contains(q.trim().lower_ascii())
+}
+
+// Each title is "Title" and a step's number, so these find all of them, some or none.
+const phrases: List<Text> = ["TITLE", " e 1 ", "2", "tle 3", "4", "Task", "1"]
+
+fn Model.compare_searches(self, teacher: TestClient, who: Who) {
+  q = phrases[@steps % phrases.size]
+  found = @plans.filter(plan => @is_found(who, plan, q))
+  own = found.filter(plan => plan.owner == who)
+  expect_found(teacher, "/plans", q, own.map(plan => plan.id))
+  if @subjects[Int(who)] is not none {
+    expect_found(teacher, "/shared", q, found.filter(plan => plan.is_shared).map(plan => plan.id))
+  }
+
+  loans = @loans.filter(loan => {
+    by_fork = @live_copy(loan) is some(fork) and @is_found(who, @plans[fork], q)
+    loan.borrower == who and (@is_found(who, @plans[loan.original], q) or by_fork)
+  })
+
+  expect_found(teacher, "/borrowed", q, loans.map(loan => @plans[loan.original].id))
 }
 
 // The model has no clock, so this leaves out `saved_at`.
@@ -518,7 +554,10 @@ fn Model.compare(self, teacher: TestClient, who: Who) {
 }
 
 fn Model.compare_all(self, school: School) {
-  for who in Who.all { @compare(client(school, who), who) }
+  for who in Who.all {
+    @compare(client(school, who), who)
+    @compare_searches(client(school, who), who)
+  }
 }
 
 // Random actions seldom get as far as a fork, so these come first.
