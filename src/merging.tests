@@ -77,6 +77,12 @@ test "an activity that both sides added clashes if its notes differ" {
   expect merged("A: Lab 50", "A: Lab 40, Game 10 m", theirs) == "clash: activities[1].notes"
 }
 
+test "an activity that both sides added clashes if only one gave it notes" {
+  (noted, bare) = ("A: Lab 40, Game 10 n", "A: Lab 40, Game 10")
+  expect merged("A: Lab 50", noted, bare) == "clash: activities[1].notes"
+  expect merged("A: Lab 50", bare, noted) == "clash: activities[1].notes"
+}
+
 test "with no base, every part that differs clashes" {
   (mine, theirs) = ("A: Quiz 10 m, Lab 30, Recap 10 m", "B: Quiz 10 m, Lab 40 t")
   expect merged(none, mine, theirs) == "clash: title outline activities[1].notes"
