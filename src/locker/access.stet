@@ -122,15 +122,32 @@ internal fn original(state: State, viewer: Viewer, id: Str) -> Visible {
     else fail error.conflict("That plan is no longer shared with you.", code: "withdrawn")
 }
 
+pub spec fn sees_match(state: State, teacher_id: Str, plan_id: Str, search: Search) -> Bool {
+  may_see(state, teacher_id, plan_id)
+    and state.plan_at(plan_id) is some(current)
+    and search.matches(current.lesson.title)
+}
+
+pub spec fn has_matching_loan(state: State, teacher_id: Str, id: Str, search: Search) -> Bool {
+  own = state.loans.row((teacher_id, id)) else return false
+  search.is_blank()
+    or sees_match(state, teacher_id, id, search)
+    or (own.fork is some(fork) and sees_match(state, teacher_id, fork, search))
+}
+
 // The plan, if the viewer may see it and its title matches.
-fn find_match(state: State, viewer: Viewer, id: Str, search: Search) -> Visible? {
+internal fn find_match(state: State, viewer: Viewer, id: Str, search: Search) -> Visible? {
+  claim (result is not none) == sees_match(state, viewer.id, id, search)
+
   found = try find_plan(state, viewer, id)
   if search.matches(found.plan.lesson.title) { found } else { none }
 }
 
 // The viewer's loan, if its original or its fork matches. An original that's hidden from them has
 // no title to match, or they could spell it out by searching.
-fn find_loan_match(state: State, viewer: Viewer, id: Str, search: Search) -> Loan? {
+internal fn find_loan_match(state: State, viewer: Viewer, id: Str, search: Search) -> Loan? {
+  claim (result is not none) == has_matching_loan(state, viewer.id, id, search)
+
   own = try state.loans.get((viewer.id, id))
   is_match = search.is_blank()
     or find_match(state, viewer, id, search) is not none
@@ -148,7 +165,9 @@ pub fn own_plans<T: Owned>(
 ) -> Listing<T> {
   claim every item in result.items {
     any id: Text {
-      find_plan(state, viewer, id) is some(found) and identical(item, describe(found))
+      find_plan(state, viewer, id) is some(found)
+        and sees_match(state, viewer.id, id, search)
+        and identical(item, describe(found))
     }
   }
 
@@ -168,7 +187,9 @@ pub fn shared_plans<T: Owned>(
   claim if succeeds {
     every item in result.items {
       any id: Text {
-        find_plan(state, viewer, id) is some(found) and identical(item, describe(found))
+        find_plan(state, viewer, id) is some(found)
+          and sees_match(state, viewer.id, id, search)
+          and identical(item, describe(found))
       }
     }
   }
@@ -188,7 +209,9 @@ pub fn loans<T: Owned>(
 ) -> Listing<T> {
   claim every item in result.items {
     any id: Text {
-      state.loans.row((viewer.id, id)) is some(own) and identical(item, describe(id, own))
+      state.loans.row((viewer.id, id)) is some(own)
+        and has_matching_loan(state, viewer.id, id, search)
+        and identical(item, describe(id, own))
     }
   }
 

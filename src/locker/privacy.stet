@@ -9,6 +9,7 @@ import ./state { Loan, Plan, Stamp, State }
 import ./updates
 import ../lessons { Draft, Edits }
 import ../merging { Clash, Side }
+import ../searching { Search }
 import ../timeline { Misfit }
 
 // The two states may differ in any way, but for the school's public tables, this teacher's loans
@@ -189,6 +190,24 @@ pub fn no_call_uncovers_a_row(
   }
 
   proof_only(not were_alike or looks_same(one, other, viewer.id))
+}
+
+// A search picks the same plans and loans in both, so it can't be used to guess a hidden title.
+pub proof fn hidden_rows_change_no_match(
+  one: State,
+  other: State,
+  viewer: Viewer,
+  id: Str,
+  search: Search,
+) {
+  require looks_same(one, other, viewer.id)
+
+  claim identical(
+    access.find_match(one, viewer, id, search),
+    access.find_match(other, viewer, id, search),
+  )
+  claim access.find_loan_match(one, viewer, id, search)
+    == access.find_loan_match(other, viewer, id, search)
 }
 
 // Whether `onlooker` is meant to notice a call by the teacher.
