@@ -38,3 +38,42 @@ All of this was over HTTP on the built program. It was right but for the above, 
 - **Storage:** five kills during writes lost nothing that was acknowledged. The older data opens, and so does data behind a link. A second server on the same data, or one whose file was cut short, refuses to start. With memory full it gives 507, restarts, and saves again after deletions.
 
 I didn't try a full disk or setting the clock back.
+
+## 2027-01-06, a second review, of 664c31c
+
+I looked where the first review didn't, and found one more small bug. It loses no data and leaks no plan. The code hasn't changed, so the two above are still open.
+
+### Bugs
+
+1. **`/join` refuses a name that has a full-width or no-break space.**
+   - Input: `POST /join` with a good password and the free name `"山田\u3000太郎"`, whose space is the one that a Japanese keyboard types. Or `"Mme\u00a0Dupont"`, as pasted from a document.
+   - Right answer: 201. NOTES.md says that anyone can join "under any free name, even one that looks like another's". Both are far below the 64 bytes of the earlier bug, and the first is accepted as a department's name.
+   - What it did: 400 `bad_name`, "that isn't a valid name", with no hint of what's wrong. Both are accepted with a plain space. "Ann " gets the same refusal for the space at its end.
+
+The first review's bug with accents also shows in Hebrew, Arabic and half-width kana: "ש" finds "שָׁלוֹם", "ع" finds "عِلم", and "ｶ" finds "ｶﾞｽ", though "カ" doesn't find "ガス".
+
+### For the owner to decide
+
+I saw each of these. No ticket or note rules them out, but they could hurt someone.
+
+- **A borrower may never hear of a correction made just before their first edit.** Bo reads the plan, Ann gives Lab the notes "Goggles", and Bo sends the activities that he read, retimed. His fork lacks "Goggles", but its base is the revision that he never saw. So `newer` is null, and his update gets 409 `up_to_date`. An edit can't say which revision it's of: a `revision` field gets 400, and `If-Match` is ignored.
+- **Renaming an activity makes an update leave out the owner's notes for it.** Bo renames "Lab" to "Lab work", and Ann gives hers "Goggles". His update gets 200 without them, and `newer` becomes null. That happens even if he only added a space to its title and prefers theirs.
+- **Saves that change nothing use up the history.** Ann overwrites her notes by mistake, and her client sends that same plan 20 more times, as an autosave would. Restoring the good revision gets 404.
+- **A search misses some titles that a teacher would expect it to find.** "iklim" and "İKLİM" don't find the Turkish "İklim", nor "ışık" "Işık ve gölge". "Newton's" doesn't find "Newton’s laws", with a curly apostrophe, and a plain space doesn't match a no-break one.
+- **Replacing a lost administrator leaves the old one in charge too.** Starting with a new `ADMIN_PASSWORD` changes nothing, and the log doesn't say so. A new `ADMIN_NAME` adds a second administrator, while the first one's token and password still work.
+- **Neither README.md nor NOTES.md says that tokens end by themselves.** One ends 30 days after its login, even if it's in use, and a 21st login ends the one that was used longest ago.
+
+### What I tried
+
+All but the clock was over HTTP on the built program. It was right but for the above, and I saw no panic.
+
+- **The life of a loan:** 20,000 random saves, shares, loans, forks, updates, restores, deletions and moves among four teachers, with 40 kills between them. I compared each status with a model of my own, and after every 20 also the plans, credits, histories and lists.
+- **No room:** with a limit on file size standing in for a full disk, a save and a first edit get 507 and leave no fork. Withdrawing and logging in still work, and nothing acknowledged is lost. With memory full of forks' bases, it restarts with all of them.
+- **Damaged data:** I removed, replaced, overwrote or moved the journal or its folder while in use. With the server stopped, I removed each file and flipped bits in the journal. Overwriting the journal in place isn't noticed until the next start, which refuses, and one more save goes to a folder that has been moved. Otherwise it refuses to write or to start, or has all of the data.
+- **Going back a build:** the build from before histories opens the data until a plan is saved, and then refuses it and leaves it whole. Its idempotency keys still work after the upgrade.
+- **The clock,** in a scene that I didn't commit: set back by a year across a power failure, which ended the token that I tried. Lists, histories and updates kept their order. A key lasts a day.
+- **Keys and accounts:** odd keys, the limit of 10,000 across a kill, odd names and passwords, and taking the administrator's name first. I raced joins, new passwords and new periods, logged 80 teachers in at once, and logged in beside a guesser. The log had no title, notes, query, token or password.
+- **Searches:** 3,745 letters, each in both cases and decomposed. One through 40,000 of the longest titles takes 1.5 s. Of 60 of those at once, 21 got 429, and a save meanwhile took 8 ms.
+- **Requests:** misspelled and repeated fields, bad UTF-8, other content types, odd ids and `HEAD`.
+
+I didn't try a disk that's really full, or a proxy in front of it.
