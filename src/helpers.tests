@@ -145,8 +145,10 @@ data SentEdit is json.Json { title: Text?, period: Text?, activities: List<SentA
 
 // Returns the id of "Cells", which has the activities of `cells`. Ann has shared it, and Bo has
 // borrowed it.
-pub fn School.lend_cells(self) -> Text {
-  id = created_id(@ann.post("/plans", edit_json(cells(), "Cells", @single)))
+pub fn School.lend_cells(self) -> Text { @lend_cells_with(cells()) }
+
+pub fn School.lend_cells_with(self, activities: [SentActivity]) -> Text {
+  id = created_id(@ann.post("/plans", edit_json(activities, "Cells", @single)))
   expect @ann.put("/plans/{id}/share", "").status() == 204
   expect @bo.put("/borrowed/{id}", "").status() == 204
   id

@@ -160,6 +160,72 @@ test "an activity that the borrower kept doesn't clash again" with scenarios {
   })
 }
 
+// Returns the id of a plan that had the activities `base`, until Bo and Ann each changed them.
+fn School.diverge(self, base: [SentActivity], bos: [SentActivity], anns: [SentActivity]) -> Text {
+  id = @lend_cells_with(base)
+  expect @bo.patch("/borrowed/{id}", edit_json(bos)).status() == 201
+  @revise(id, edit_json(anns))
+  id
+}
+
+// Only the outline clashes, and each preference gives those activities.
+fn School.expect_outline_clash(self, id: Str, if_mine: [SentActivity], if_theirs: [SentActivity]) {
+  expect @refused_update(id, 409, "both_changed").json_at("parts") == `["outline"]`
+  expect @newer(id) == "2"
+  if each(true, false) {
+    expect_updated(send_update(@bo, id, "mine"), "Cells", if_mine)
+  } else {
+    expect_updated(send_update(@bo, id, "theirs"), "Cells", if_theirs)
+  }
+}
+
+test "the owner's notes for an activity that the borrower renamed clash" with scenarios {
+  with_school(school => {
+    bos = [activity("Quiz", 10), activity("Practical", 30), activity("Recap", 10)]
+    id = school.diverge(cells(), bos, cells("Goggles"))
+    school.expect_outline_clash(id, bos, cells("Goggles"))
+  })
+}
+
+test "renaming one activity doesn't keep out the owner's notes for another" with scenarios {
+  with_school(school => {
+    bos = [activity("Quiz", 10), activity("Practical", 30), activity("Recap", 10)]
+    anns = [activity("Quiz", 10, "Oral"), activity("Lab", 30), activity("Recap", 10)]
+    id = school.diverge(cells(), bos, anns)
+    expect_updated(send_update(school.bo, id), "Cells", [anns[0], bos[1], bos[2]])
+  })
+}
+
+test "the borrower's notes for a quiz clash with the owner's adding another" with scenarios {
+  with_school(school => {
+    bos = [activity("Lab", 40), activity("Quiz", 10, "On the lab")]
+    anns = [activity("Quiz", 10), activity("Lab", 30, "Goggles"), activity("Quiz", 10)]
+    id = school.diverge([activity("Lab", 40), activity("Quiz", 10)], bos, anns)
+    school.expect_outline_clash(id, [activity("Lab", 40, "Goggles"), bos[1]], anns)
+  })
+}
+
+fn two_quizzes(closing_notes: Str) -> List<SentActivity> {
+  [activity("Quiz", 10, "a"), activity("Lab", 30), activity("Quiz", 10, closing_notes)]
+}
+
+test "the owner's notes for a quiz clash with the borrower's dropping another" with scenarios {
+  with_school(school => {
+    bos = [activity("Lab", 40), activity("Quiz", 10, "b")]
+    id = school.diverge(two_quizzes("b"), bos, two_quizzes("fixed"))
+    school.expect_outline_clash(id, bos, two_quizzes("fixed"))
+  })
+}
+
+test "quizzes that were only retimed still match by place" with scenarios {
+  with_school(school => {
+    bos = [activity("Quiz", 5, "a"), activity("Lab", 40), activity("Quiz", 5, "b")]
+    id = school.diverge(two_quizzes("b"), bos, two_quizzes("fixed"))
+    merged = [bos[0], bos[1], activity("Quiz", 5, "fixed")]
+    expect_updated(send_update(school.bo, id), "Cells", merged)
+  })
+}
+
 test "an update shows nothing that was written while the original was withdrawn" with scenarios {
   with_school(school => {
     (ann, bo, id) = (school.ann, school.bo, school.fork_cells())
