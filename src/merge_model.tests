@@ -136,3 +136,20 @@ test "a merge agrees with the plain one" (seed: u8) {
     }
   }
 }
+
+// Every note that's written here is different, so this needs no rule for matching activities.
+test "a merge has every note that a side wrote, unless the other side is preferred" (seed: u8) {
+  var rng = random.new(seed)
+  activities = ["a", "b", "a"].map(title => SentActivity { title, minutes: 1, notes: "" })
+  for _ in 0..200 {
+    base = varied(edit rng, ModelLesson { title: "a", period: "a", activities }, 3)
+    var mine = varied(edit rng, base, rng.below(3)), theirs = varied(edit rng, base, rng.below(3))
+    mine.activities[rng.below(mine.activities.size)].notes = "mine"
+    theirs.activities[rng.below(theirs.activities.size)].notes = "theirs"
+    for prefer in [none, some(Side.mine), some(Side.theirs)] {
+      draft = merging.merge(saved(base), saved(mine), saved(theirs), prefer) catch _ { continue }
+      expect prefer == :theirs or draft.activities.any(it => it.notes == "mine")
+      expect prefer == :mine or draft.activities.any(it => it.notes == "theirs")
+    }
+  }
+}

@@ -11,22 +11,28 @@ pub Side is Json
 // The names of the parts that clash.
 pub data Clash { parts: List<Text> }
 
-// Each part of `mine` is either as it was in the base, or still in the merged lesson.
+// Each part of one side's lesson is either as it was in the base, or still in the merged lesson.
+// Notes only count as kept if they're in the same place, among as many activities with that title.
 pub spec fn keeps_changes(
   base: Lesson?,
-  mine: Lesson,
+  side: Lesson,
   title: Str,
   period: Str,
   activities: [Activity],
 ) -> Bool {
-  (base?.title == mine.title or title == mine.title)
-    and (has_outline(mine, period, activities)
-      or (base is some(was) and has_outline(mine, was.period, was.timeline.activities)))
-    and every at, activity in mine.timeline.activities {
-      key = key_at(mine.timeline.activities, at)
-      has_notes(activities, key, activity.notes)
+  (base?.title == side.title or title == side.title)
+    and (has_outline(side, period, activities)
+      or (base is some(was) and has_outline(side, was.period, was.timeline.activities)))
+    and every at, activity in side.timeline.activities {
+      key = key_at(side.timeline.activities, at)
+      (has_notes(activities, key, activity.notes)
+        and have_as_many(activities, side.timeline.activities, activity.title))
         or (base is some(was) and has_notes(was.timeline.activities, key, activity.notes))
     }
+}
+
+spec fn have_as_many(one: [Activity], other: [Activity], title: Str) -> Bool {
+  one.count(it => it.title == title) == other.count(it => it.title == title)
 }
 
 spec fn has_outline(lesson: Lesson, period: Str, activities: [Activity]) -> Bool {
@@ -51,6 +57,10 @@ pub fn merge(base: read Lesson?, mine: Lesson, theirs: Lesson, prefer: Side?) ->
   claim if prefer is not none { succeeds }
   claim if succeeds and prefer != :theirs {
     keeps_changes(base, mine, result.title, result.period, result.activities)
+  }
+
+  claim if succeeds and prefer != :mine {
+    keeps_changes(base, theirs, result.title, result.period, result.activities)
   }
 
   notes = Notes {

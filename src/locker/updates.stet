@@ -2,7 +2,7 @@
 import error
 import ./access { Viewer }
 import ./changes
-import ./state { Base, Loan, Stamp, State }
+import ./state { Base, Lesson, Loan, Stamp, State }
 import ../lessons { Edits }
 import ../merging { Side }
 
@@ -33,7 +33,8 @@ pub fn newer(state: State, viewer: Viewer, id: Str) -> Int? {
 }
 
 // The teacher's fork has one more revision, and its base is the original, which they may see.
-// Nothing else is different. Unless they preferred theirs, the fork still has all of their changes.
+// Nothing else is different. The fork has all of each side's changes, unless the other side was
+// preferred.
 pub spec fn is_updated(
   after: State,
   before: State,
@@ -53,14 +54,12 @@ pub spec fn is_updated(
       == Loan { fork, base: Base { revision: original.revision, lesson: original.lesson } }
     and before.plan_at(fork)?.lesson is some(mine)
     and after.plan_at(fork)?.lesson is some(merged)
-    and (prefer == :theirs
-      or merging.keeps_changes(
-        loan.base?.lesson,
-        mine,
-        merged.title,
-        merged.period,
-        merged.timeline.activities,
-      ))
+    and (prefer == :theirs or has_changes(merged, loan.base, mine))
+    and (prefer == :mine or has_changes(merged, loan.base, original.lesson))
+}
+
+spec fn has_changes(merged: Lesson, base: Base?, side: Lesson) -> Bool {
+  merging.keeps_changes(base?.lesson, side, merged.title, merged.period, merged.timeline.activities)
 }
 
 // Merges the plan `id` into the viewer's fork of it, as one edit, and moves the base.
