@@ -16,6 +16,7 @@
 10. A refused restore or update changes nothing, including the history and the base.
 11. Paging through a search gives me every match once, in the list's usual order, and each reads exactly as it does in the whole list.
 12. Searching changes nothing, and a list without `q` is the whole list.
+13. Unless I say whose I prefer, an update that succeeds has every note that either of us changed since the base.
 
 ## Other rules
 - Anyone can join, under any free name, even one that looks like another's. Until the administrator assigns them to a department, they can't write, share or browse plans. So the administrator should ask a teacher for the id that `GET /me` gives them, and not go by the name.

@@ -22,12 +22,41 @@ fn notes_for(lesson: ModelLesson, other: ModelLesson, at: Int) -> Text? {
   lesson.activities.filter(activity => activity.title == title).get(nth)?.notes
 }
 
+fn is_matched(mine: ModelLesson, theirs: ModelLesson, title: Str) -> Bool {
+  mine.activities.count(it => it.title == title) == theirs.activities.count(it => it.title == title)
+}
+
+// Whether only `outliner` changed the outline, and `other` changed an unmatched activity's notes.
+fn strands_notes(base: ModelLesson, outliner: ModelLesson, other: ModelLesson) -> Bool {
+  outline_of(outliner) != outline_of(base)
+    and outline_of(other) == outline_of(base)
+    and any at, activity in other.activities {
+      not is_matched(outliner, other, activity.title)
+        and notes_for(base, other, at) != activity.notes
+    }
+}
+
 data Part { was: Text?, mine: Text, theirs: Text }
 
 fn Part.clashes(self) -> Bool { @was != @mine and @was != @theirs and @mine != @theirs }
 
 fn Part.takes_theirs(self, prefers_theirs: Bool) -> Bool {
   if @clashes() { prefers_theirs } else { @was != @theirs }
+}
+
+// The three versions of the notes of a matched activity, which is at that place in `side`.
+fn notes_part(
+  base: ModelLesson?,
+  mine: ModelLesson,
+  theirs: ModelLesson,
+  side: ModelLesson,
+  at: Int,
+) -> Part {
+  Part {
+    was: if base is some(earlier) { notes_for(earlier, side, at) } else { none },
+    mine: notes_for(mine, side, at) else panic("it's matched"),
+    theirs: notes_for(theirs, side, at) else panic("it's matched"),
+  }
 }
 
 pub fn plain_merge(
@@ -43,21 +72,18 @@ pub fn plain_merge(
     theirs: outline_of(theirs),
   }
 
-  var clashes = List<Text>(), drops_my_notes = false
+  var clashes = List<Text>()
   for at, activity in mine.activities {
-    was = if base is some(lesson) { notes_for(lesson, mine, at) } else { none }
-    if notes_for(theirs, mine, at) is some(notes) {
-      part = Part { was, mine: activity.notes, theirs: notes }
-      if part.clashes() { clashes.push("activities[{at}].notes") }
-    } else if was != activity.notes and outline.was != outline.theirs {
-      drops_my_notes = true
-    }
+    if not is_matched(mine, theirs, activity.title) { continue }
+    if notes_part(base, mine, theirs, mine, at).clashes() { clashes.push("activities[{at}].notes") }
   }
 
-  if outline.clashes() or drops_my_notes { clashes.insert(0, "outline") }
+  drops_notes =
+    base is some(was) and (strands_notes(was, mine, theirs) or strands_notes(was, theirs, mine))
+  if outline.clashes() or drops_notes { clashes.insert(0, "outline") }
   if title.clashes() { clashes.insert(0, "title") }
 
-  has_their_outline = if drops_my_notes {
+  has_their_outline = if drops_notes {
     prefers_theirs
   } else {
     outline.takes_theirs(prefers_theirs)
@@ -67,12 +93,8 @@ pub fn plain_merge(
   var lesson = copy chosen
   lesson.title = if title.takes_theirs(prefers_theirs) { theirs.title } else { mine.title }
   for at in 0..chosen.activities.size {
-    notes = Part {
-      was: if base is some(earlier) { notes_for(earlier, chosen, at) } else { none },
-      mine: notes_for(mine, chosen, at) else continue,
-      theirs: notes_for(theirs, chosen, at) else continue,
-    }
-
+    if not is_matched(mine, theirs, chosen.activities[at].title) { continue }
+    notes = notes_part(base, mine, theirs, chosen, at)
     lesson.activities[at].notes = if notes.takes_theirs(prefers_theirs) {
       notes.theirs
     } else {

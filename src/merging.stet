@@ -26,7 +26,7 @@ pub spec fn keeps_changes(
     and every at, activity in side.timeline.activities {
       key = key_at(side.timeline.activities, at)
       (has_notes(activities, key, activity.notes)
-        and have_as_many(activities, side.timeline.activities, activity.title))
+          and have_as_many(activities, side.timeline.activities, activity.title))
         or (base is some(was) and has_notes(was.timeline.activities, key, activity.notes))
     }
 }
@@ -67,30 +67,49 @@ pub fn merge(base: read Lesson?, mine: Lesson, theirs: Lesson, prefer: Side?) ->
     base: if base is some(lesson) { notes_by_key(lesson.timeline.activities) } else { Map() },
     mine: notes_by_key(mine.timeline.activities),
     theirs: notes_by_key(theirs.timeline.activities),
+    my_counts: count_titles(mine.timeline.activities),
+    their_counts: count_titles(theirs.timeline.activities),
   }
 
   title_side = winner(base?.title, mine.title, theirs.title)
   var outline_side = winner(base.map(lesson => outline(lesson)), outline(mine), outline(theirs))
-  if outline_side == :theirs and notes.theirs_drops_a_change() { outline_side = none }
+  if outline_side is some(side) and notes.outline_drops_a_change(side) { outline_side = none }
 
   var parts = List<Text>()
   if title_side is none { parts.push("title") }
   if outline_side is none { parts.push("outline") }
-  for at, key in keys_of(mine.timeline.activities) {
-    if notes.side(key) is none { parts.push("activities[{at}].notes") }
-  }
-
+  parts.append(notes.clashes(mine.timeline.activities))
   if prefer is none and not parts.is_empty() { fail Clash { parts } }
 
   title = if (title_side else prefer) == :theirs { theirs.title } else { mine.title }
-  outlined = if (outline_side else prefer) == :theirs { theirs } else { mine }
-  activities = notes.fill(outlined.timeline.activities, prefer)
+  chosen: Side = if (outline_side else prefer) == :theirs { :theirs } else { :mine }
+  outlined = if chosen == :theirs { theirs } else { mine }
+  activities = notes.fill(outlined.timeline.activities, chosen, prefer)
 
-  // Notes that the borrower changed are taken, and the outline that's chosen has their activity.
+  // Notes that a side changed are taken, and the outline that's chosen has their activity.
   prove every at, activity in mine.timeline.activities {
     key = key_at(mine.timeline.activities, at)
     if prefer != :theirs and notes.base.get(key) != activity.notes {
-      (notes.side(key) else prefer) != :theirs
+      (notes.side(key, chosen) else prefer) != :theirs
+        and have_as_many(outlined.timeline.activities, mine.timeline.activities, activity.title)
+        and any place in 0..activities.size { key_at(outlined.timeline.activities, place) == key }
+    }
+  }
+
+  prove every key, text in notes.theirs {
+    if prefer != :mine and notes.base.get(key) != text {
+      (chosen == :theirs or notes.is_matched(key))
+        and ((notes.side(key, chosen) else prefer) == :theirs or notes.mine.get(key) == text)
+    }
+  } by {
+    prove if notes.is_matched(key) { notes.mine.has(key) }
+    prove if notes.is_matched(key) and prefer is none { notes.side(key, :mine) is not none }
+  }
+
+  prove every at, activity in theirs.timeline.activities {
+    key = key_at(theirs.timeline.activities, at)
+    if prefer != :mine and notes.base.get(key) != activity.notes {
+      have_as_many(outlined.timeline.activities, theirs.timeline.activities, activity.title)
         and any place in 0..activities.size { key_at(outlined.timeline.activities, place) == key }
     }
   }
@@ -112,13 +131,17 @@ fn outline(lesson: Lesson) -> Outline {
   Outline { period: lesson.period, slots }
 }
 
-// An activity's title, and how many before it have the same one. Activities match if these do.
+// An activity's title, and how many before it have the same one.
 type Key = (Text, Int)
 
 spec fn key_at(activities: [Activity], at: Int) -> Key {
   require 0 <= at < activities.size
 
   (activities[at].title, activities[..at].count(it => it.title == activities[at].title))
+}
+
+spec fn has_key(activities: [Activity], key: Key) -> Bool {
+  0 <= key.1 < activities.count(it => it.title == key.0)
 }
 
 proof fn keys_differ(activities: [Activity], first: Int, second: Int) {
@@ -149,9 +172,12 @@ fn keys_of(activities: [Activity]) -> List<Key> {
 fn notes_by_key(activities: [Activity]) -> Map<Key, Text> {
   claim every at, activity in activities { result.get(key_at(activities, at)) == activity.notes }
   claim every key, text in result { has_notes(activities, key, text) }
+  claim every key: Key { result.has(key) == has_key(activities, key) }
 
   var notes = Map<Key, Text>()
   for at, key in keys_of(activities) {
+    invariant every other: Key { notes.has(other) == has_key(activities[..at], other) }
+
     prove every done in 0..at { key_at(activities, done) != key } by {
       keys_differ(activities, done, at)
     }
@@ -162,31 +188,69 @@ fn notes_by_key(activities: [Activity]) -> Map<Key, Text> {
   notes
 }
 
-data Notes { base: Map<Key, Text>, mine: Map<Key, Text>, theirs: Map<Key, Text> }
+fn count_titles(activities: [Activity]) -> Map<Text, Int> {
+  claim every title: Text {
+    (result.get(title) else 0) == activities.count(it => it.title == title)
+  }
 
-// An activity that only one side has keeps that side's notes.
-fn Notes.side(self, key: Key) -> Side? {
-  mine = @mine.get(key) else return :theirs
-  theirs = @theirs.get(key) else return :mine
-  winner(@base.get(key), mine, theirs)
+  var counts = Map<Text, Int>()
+  for activity in activities { counts.increment(activity.title) }
+  counts
 }
 
-fn Notes.theirs_drops_a_change(self) -> Bool {
-  @mine.any((key, notes) => not @theirs.has(key) and @base.get(key) != notes)
+data Notes {
+  base: Map<Key, Text>,
+  mine: Map<Key, Text>,
+  theirs: Map<Key, Text>,
+  my_counts: Map<Text, Int>,
+  their_counts: Map<Text, Int>,
 }
 
-// Returns one side's activities, each with the notes that it takes.
-fn Notes.fill(self, activities: [Activity], prefer: Side?) -> List<Activity> {
+// If one side has more activities with a title than the other, there's no telling which is which.
+fn Notes.is_matched(self, key: Key) -> Bool { @my_counts.get(key.0) == @their_counts.get(key.0) }
+
+// Whose notes an activity of the side `own` takes, or none if they clash.
+fn Notes.side(self, key: Key, own: Side) -> Side? {
+  if @is_matched(key) { winner(@base.get(key), @mine[key], @theirs[key]) } else { own }
+}
+
+// Names the notes that clash, by their place among the borrower's activities.
+fn Notes.clashes(self, activities: [Activity]) -> List<Text> {
+  claim if result.is_empty() {
+    every at in 0..activities.size { @side(key_at(activities, at), :mine) is not none }
+  }
+
+  var parts = List<Text>()
+  for at, key in keys_of(activities) {
+    invariant if parts.is_empty() {
+      every done in 0..at { @side(key_at(activities, done), :mine) is not none }
+    }
+
+    if @side(key, :mine) is none { parts.push("activities[{at}].notes") }
+  }
+
+  parts
+}
+
+// Whether the other side changed notes that would have no place in this side's outline.
+fn Notes.outline_drops_a_change(self, side: Side) -> Bool {
+  other = if side == :mine { @theirs } else { @mine }
+  other.any((key, notes) => not @is_matched(key) and @base.get(key) != notes)
+}
+
+// Returns the activities of the side `own`, each with the notes that it takes.
+fn Notes.fill(self, activities: [Activity], own: Side, prefer: Side?) -> List<Activity> {
   claim are_timed_alike(activities, result)
+  claim every title: Text { have_as_many(result, activities, title) }
   claim every at, activity in result {
     key = key_at(activities, at)
-    key_at(result, at) == key
-      and ((@side(key) else prefer) == :theirs or @mine.get(key) == activity.notes)
+    taken = if (@side(key, own) else prefer) == :theirs { @theirs.get(key) } else { @mine.get(key) }
+    key_at(result, at) == key and taken == activity.notes
   }
 
   var filled = List<Activity>()
   for at, key in keys_of(activities) {
-    notes = if (@side(key) else prefer) == :theirs { @theirs[key] } else { @mine[key] }
+    notes = if (@side(key, own) else prefer) == :theirs { @theirs[key] } else { @mine[key] }
     filled.push(Activity { ..activities[at], notes })
   }
 

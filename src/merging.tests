@@ -63,13 +63,38 @@ test "activities match by exact title, a second with a second" {
     == "clash: outline"
 }
 
-test "dropping an activity clashes only if it would lose the borrower's notes" {
+test "dropping an activity clashes only if it would lose the other side's notes" {
   (base, dropped) = ("A: Lab 40, Recap 10 x", "A: Lab 50")
   changed = each("A: Lab 40, Recap 10 y", "A: Lab 40, Recap 10")
-  expect merged(base, changed, dropped) == "clash: outline"
-  expect merged(base, changed, dropped, :mine) == changed
-  expect merged(base, changed, dropped, :theirs) == dropped
-  expect merged(base, dropped, changed) == dropped and merged(base, base, dropped) == dropped
+  (mine, theirs) = each((changed, dropped), (dropped, changed))
+  expect merged(base, mine, theirs) == "clash: outline"
+  expect merged(base, mine, theirs, :mine) == mine
+  expect merged(base, mine, theirs, :theirs) == theirs
+  expect merged(base, dropped, base) == dropped and merged(base, base, dropped) == dropped
+}
+
+test "unmatched activities keep their own side's notes, which never clash" {
+  (base, added) = ("A: Lab 40, Quiz 10 x", "A: Quiz 10 t, Lab 30, Quiz 10 x")
+  expect merged(base, base, added) == added and merged(base, added, base) == added
+
+  (was, changed) = (each(some(base), none), "A: Lab 40, Quiz 10 m")
+  (mine, theirs) = each((changed, added), (added, changed))
+  expect merged(was, mine, theirs) == "clash: outline"
+  expect merged(was, mine, theirs, :mine) == mine and merged(was, mine, theirs, :theirs) == theirs
+}
+
+// README.md warns of each of these.
+test "among equally many activities with a title, notes go by place alone" {
+  // The owner replaces the closing quiz with an opening one.
+  expect merged("A: Lab 40, Quiz 10", "A: Lab 40, Quiz 10 m", "A: Quiz 5, Lab 45")
+    == "A: Quiz 5 m, Lab 45"
+
+  // The owner swaps two quizzes.
+  expect merged("A: Quiz 5, Quiz 45", "A: Quiz 5, Quiz 45 m", "A: Quiz 45, Quiz 5")
+    == "A: Quiz 45, Quiz 5 m"
+
+  // Both drop the first quiz, and the owner clears the second one's notes.
+  expect merged("A: Quiz 5, Quiz 45 x", "A: Quiz 50 x", "A: Quiz 50") == "A: Quiz 50 x"
 }
 
 test "an activity that both sides added clashes if its notes differ" {
