@@ -1,4 +1,5 @@
-import server/scenarios { anonymous, as_user }
+import json
+import server/scenarios { Reply, anonymous, as_user, kill, start }
 import ./helpers { sign_up, with_server }
 
 test "a token works until its owner logs out, and a made-up one never does" with scenarios {
@@ -23,5 +24,75 @@ test "a new password needs the old one, and ends the old tokens" with scenarios 
     expect anonymous().post("/login", `{"name":"ann","password":"ann password"}`).status() == 401
     expect anonymous().post("/login", `{"name":"ann","password":"another password"}`).status()
       == 200
+  })
+}
+
+fn send_name(path: Str, name: Str) -> Reply {
+  anonymous()
+    .post(path, json.object().put("name", name).put("password", "a long password").finish())
+}
+
+// Expects that status, and a token for the teacher who has that name.
+fn expect_account(reply: Reply, status: Int, name: Str) {
+  expect reply.status() == status and reply.text_at("name") == name
+  expect as_user("teacher").with_login(reply).get("/me").text_at("name") == name
+}
+
+fn expect_bad_name(reply: Reply) {
+  expect reply.status() == 400 and reply.text_at("error") == "bad_name"
+  expect reply.text_at("message").contains("1 to 100 characters, within 254 bytes")
+}
+
+test "a long name joins, and logs in after a restart" with scenarios {
+  with_server(() => {
+    names: List<Text> = [
+      "Александра Константиновна Рождественская",
+      "सुब्रमण्यम वेंकटरामन अय्यर",
+      "x".repeat(100),
+      "王".repeat(84),
+      "王".repeat(84) + "xx",
+    ]
+    for name in names { expect_account(send_name("/join", name), 201, name) }
+    kill()
+    start([])
+    for name in names { expect_account(send_name("/login", name), 200, name) }
+  })
+}
+
+test "a name's white space is made plain" with scenarios {
+  with_server(() => {
+    expect_account(send_name("/join", "山田\u{3000}太郎"), 201, "山田 太郎")
+    for typed in ["山田\u{3000}太郎", "山田 太郎"] {
+      expect_account(send_name("/login", typed), 200, "山田 太郎")
+    }
+
+    again = send_name("/join", "山田 太郎")
+    expect again.status() == 409 and again.text_at("error") == "taken"
+    expect_account(send_name("/join", " Mme\u{a0}Dupont "), 201, "Mme Dupont")
+  })
+}
+
+test "a name that's refused is told what a name may be" with scenarios {
+  with_server(() => {
+    for name in ["x".repeat(101), "王".repeat(85), "x".repeat(60_000)] {
+      expect_bad_name(send_name("/join", name))
+    }
+
+    for name in [
+      "",
+      "   ",
+      "a/b",
+      "a/b@example.com",
+      ".",
+      " .. ",
+      "a\u{200b}b",
+      "a\u{0}b",
+      "a\u{1f}b",
+    ] {
+      expect_bad_name(send_name("/join", name))
+    }
+
+    expect send_name("/login", "x".repeat(101)).status() == 401
+    expect helpers.log_in("head").get("/teachers").int_at("items.size") == 0
   })
 }
