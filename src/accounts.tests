@@ -1,4 +1,5 @@
 import json
+import random
 import server/scenarios { Reply, anonymous, as_user, kill, start }
 import ./helpers { sign_up, with_server }
 
@@ -94,5 +95,39 @@ test "a name that's refused is told what a name may be" with scenarios {
 
     expect send_name("/login", "x".repeat(101)).status() == 401
     expect helpers.log_in("head").get("/teachers").int_at("items.size") == 0
+  })
+}
+
+// Letters of one to four bytes, and all of Unicode's white space.
+const letters = "xЯ王𐐀".char_list()
+
+const spaces = List
+  .filled_by(0x3001, code => code)
+  .filter_map(code => Char.of(u32(code)))
+  .filter(char => char.is_space())
+
+test "a name of any letters and spaces joins exactly when it's within the limits" (seed: u8)
+    with scenarios {
+  var rng = random.new(seed)
+  with_server(() => {
+    for letter in letters {
+      // Its length is close to whichever limit comes first.
+      (char_count, size) = (98 + rng.below(5), 249 + rng.below(8))
+      var typed = "{spaces[rng.below(spaces.size)]}{letter}", name = "{letter}"
+      while name.char_count() + 1 < char_count and name.size + letter.utf8_size() < size {
+        is_space = rng.below(8) == 0
+        typed.push_char(if is_space { spaces[rng.below(spaces.size)] } else { letter })
+        name.push_char(if is_space { ' ' } else { letter })
+      }
+
+      typed.add("{letter}{spaces[rng.below(spaces.size)]}")
+      name.push_char(letter)
+      if name.char_count() <= 100 and name.size <= 254 {
+        expect_account(send_name("/join", typed), 201, name)
+        for form in [typed, name] { expect_account(send_name("/login", form), 200, name) }
+      } else {
+        expect_bad_name(send_name("/join", typed))
+      }
+    }
   })
 }
