@@ -19,7 +19,7 @@
 13. Unless I say whose I prefer, an update that succeeds has every note that either of us changed since the base.
 
 ## Other rules
-- Anyone can join, under any free name, even one that looks like another's. Until the administrator assigns them to a department, they can't write, share or browse plans. So the administrator should ask a teacher for the id that `GET /me` gives them, and not go by the name.
+- Anyone can join, under any free name that README.md allows, even one that looks like another's. Until the administrator assigns them to a department, they can't write, share or browse plans. So the administrator should ask a teacher for the id that `GET /me` gives them, and not go by the name.
 - A teacher who is unassigned can still read and delete their own plans. Accounts and departments are never deleted, the administrator can't end an account's tokens, and there's no reset for a forgotten password.
 - Wrong guesses at one name's password are slowed. Logins aren't limited by address.
 - An administrator isn't a teacher, and can't read plans. One who teaches joins with a second account.
@@ -30,7 +30,7 @@
 - Every accepted edit adds one to a plan's revision, even if it sends what was already there. A new plan or fork starts at 1, and sharing doesn't count as an edit.
 - An edit that sends no parts is refused, so it doesn't fork. Of two edits to the same part, the later wins.
 - Two periods, or two departments, can't have names that differ only in case.
-- Minutes are whole numbers: 1 to 1,440 for a period, and 1 to 1,000,000 for an activity. A name has up to 100 characters, a title 200, and a request 64 KiB.
+- Minutes are whole numbers: 1 to 1,440 for a period, and 1 to 1,000,000 for an activity. A period's or a department's name has up to 100 characters, a title 200, and a request 64 KiB.
 - A teacher has at most 2,000 plans, counting forks, and 2,000 borrowed plans.
 - A plan keeps 20 earlier revisions, and a teacher 2,000 in all. Past a limit, that plan or teacher loses the one replaced longest ago, even if the clock has been set back. An edit that meets both limits drops only its own plan's oldest.
 - Deleting a plan deletes its history, and a fork has only its own. The current revision can be restored like any other.

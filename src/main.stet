@@ -58,7 +58,11 @@ pub fn main() {
 
   // Check the settings first, since opening the data may upgrade it, and that can't be undone.
   http_config.validate(host)
-  options = saved_state.Options { max_idempotency_keys_per_caller: max_daily_keys }
+  options = saved_state.Options {
+    members: accounts.member_options,
+    max_idempotency_keys_per_caller: max_daily_keys,
+  }
+
   with saved_state.Store = database.open(options) {
     members.add_admin_from_env("ADMIN_NAME", "ADMIN_PASSWORD", database, role: admin_role)
     cores.each(config.core_count(port), _ => {
