@@ -91,6 +91,34 @@ test "a search is for plain text, with its accents, in titles alone" with scenar
   })
 }
 
+test "a match doesn't end between a letter and its accent, in any script" with scenarios {
+  with_school(school => {
+    cases: List<(Text, Text, Bool)> = [
+      ("F", "F\u{20d7} = ma", false),
+      ("ba", "ba\u{1dc4}", false),
+      ("तेज", "तेज\u{93c}", false),
+      ("ｶ", "ｶﾞｽ", false),
+      ("\u{5e9}", "\u{5e9}\u{5b8}\u{5c1}\u{5dc}", false),
+      ("\u{639}", "\u{639}\u{650}\u{644}\u{645}", false),
+      ("F", "F\u{20d7} and F", true),
+      ("भारत", "भारतीय इतिहास", true),
+      ("\u{2764}", "Cells \u{2764}\u{fe0f}", true),
+      ("αι", "ᾳ", true),
+    ]
+    for (q, title, is_found) in cases {
+      _ = school.lend_plan(title)
+      for (teacher, path) in [
+        (school.ann, "/plans"),
+        (school.bo, "/shared"),
+        (school.bo, "/borrowed"),
+      ] {
+        expect titles(search(teacher, path, q)).has(title) == is_found
+        expect titles(search(teacher, path, title)) == [title]
+      }
+    }
+  })
+}
+
 test "a blank search is the whole list" with scenarios {
   with_five_plans((school, _) => {
     for (teacher, path) in [(school.ann, "/plans"), (school.bo, "/shared")] {
