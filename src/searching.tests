@@ -19,6 +19,41 @@ test "an accent counts on a letter that has no single character for it" {
   expect Search("x\u{304}x").matches("x\u{304}x\u{304}x")
 }
 
+fn chars_with(property: Str) -> List<Char> {
+  ranges = unicode.property_ranges(property) else panic("Unicode has that property")
+  var chars = List<Char>()
+  for range in ranges.chunks(2) {
+    for code in range[0]..=range[1] {
+      chars.push(Char.of(u32(code)) else panic("it's a character"))
+    }
+  }
+
+  chars
+}
+
+// This goes by Unicode's own lists, and not by the search's rule.
+test "every diacritic that sits on a letter counts, even behind an invisible character" {
+  attached = Set.of(chars_with("Grapheme_Extend")).difference(Set.of(chars_with("Spacing_Mark")))
+  enclosing = chars_with("Enclosing_Mark")
+  for accent in chars_with("Diacritic") {
+    // Ignoring case turns the iota under "ᾳ" into a letter.
+    if not attached.has(accent) or enclosing.has(accent) or accent == '\u{345}' { continue }
+    for between in ["", "\u{34f}", "\u{fe0f}\u{200d}"] {
+      title = "王{between}{accent}"
+      expect not Search("王").matches(title) and not Search("王{between}").matches(title)
+      expect Search(title).matches(title) and Search("王").matches("{title}王")
+    }
+  }
+}
+
+test "a spacing mark, a sign or an invisible character isn't an accent" {
+  for next in chars_with(
+    each("Spacing_Mark", "Punctuation", "Symbol", "Default_Ignorable_Code_Point")
+  ) {
+    expect Search("王").matches("王{next}")
+  }
+}
+
 test "only the white space at either end is dropped" {
   expect Search("\u{a0}\tcell w\n").matches("Plant cell walls")
   expect not Search("cell  w").matches("Plant cell walls")
