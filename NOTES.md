@@ -38,6 +38,6 @@
 - If both sides add the same activity, and only one gives it notes, the update clashes.
 - An update's 64 KiB are 65,536 bytes of UTF-8. A clash is reported before that limit, and that limit before a result that doesn't fit its period.
 - A plan saved before histories were kept has one that starts at its revision of that time, with a null `saved_at`. A fork from then has no base, so its `newer` goes by its credit's revision, and in its first update every part that differs clashes.
-- A search compares text as periods' names are compared. So "STRASSE" finds "Straße", and an accented letter is the same whether it's typed as one character or two. An accent also counts on a letter that has no single character for it, so "x" doesn't find "x̄".
+- A search compares text as periods' names are compared. So "STRASSE" finds "Straße", "αι" finds "ᾳ", and an accented letter is the same whether it's typed as one character or two.
 - Any white space at either end of `q` is dropped, including tabs and no-break spaces. Its 200 characters are counted as a title's are. Lists other than `/plans`, `/shared` and `/borrowed` ignore `q`.
 - The server doesn't check at startup that its saved tables are in step.

@@ -23,13 +23,27 @@ pub fn Search.matches(self, title: Str) -> Bool {
 fn contains_letters(text: [u8], part: [u8]) -> Bool {
   var rest = text
   while rest.find_bytes(part) is some(at) {
-    if not starts_with_accent(rest[at + part.size..]) { return true }
-    rest = rest[at + 1..]
+    gap = gap_before_accent(rest[at + part.size..]) else return true
+    rest = rest[at + gap + 1..]  // A match that ended in the gap would meet the same accent.
   }
 
   false
 }
 
-fn starts_with_accent(text: [u8]) -> Bool {
-  text.decode_char(0) is some(('\u{300}'..='\u{36f}', _))  // Combining Diacritical Marks
+// The size of the invisible characters before the text's first visible one, if that's an accent.
+fn gap_before_accent(text: [u8]) -> Int? {
+  var gap = 0
+  loop {
+    (char, size) = try text.decode_char(gap)
+    if not unicode.is_default_ignorable(char) {
+      return if is_accent(char) { gap } else { none }
+    }
+
+    gap += size
+  }
+}
+
+// Unicode counts the two voicing marks of half-width kana as letters.
+fn is_accent(char: Char) -> Bool {
+  unicode.category(char) is :nonspacing_mark or char is '\u{ff9e}' | '\u{ff9f}'
 }
