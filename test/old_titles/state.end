@@ -1,0 +1,2 @@
+
+2083875358 10478 23 2 4266
