@@ -1,5 +1,6 @@
 // What a request may send as a title or a name, on every route that takes one.
 import json
+import random
 import server/scenarios { Reply, stored_rows }
 import ./helpers { School, activity, cells, edit_json, period_json, with_school }
 
@@ -61,5 +62,33 @@ test "a title with a joiner or a tab is saved as it's sent" with scenarios {
   with_school(school => {
     id = school.lend_cells()
     for text in ["a\u{200c}b", "a\tb"] { expect_saved(school, id, text) }
+  })
+}
+
+table Kind  | samples: Str {
+  visible   | "aЯ王𐐀.❤"
+  space     | " \t\n\r\u{b}\u{85}\u{a0}\u{2028}\u{3000}"
+  invisible | "\u{ad}\u{34f}\u{115f}\u{200b}\u{200d}\u{202e}\u{2800}\u{3164}\u{fe0f}\u{feff}\u{fff9}\u{13430}\u{e0041}"
+  control   | "\u{0}\u{8}\u{1b}\u{1f}\u{7f}\u{80}\u{9f}"
+}
+
+test "a text is saved exactly when it has a visible character and no control one" (seed: u8)
+    with scenarios {
+  var rng = random.new(seed)
+  with_school(school => {
+    id = school.lend_cells()
+
+    // Each bit of `mix` says whether the text has that kind of character.
+    for mix in 0..16 {
+      kinds = Kind.all.filter(kind => ((mix >> Int(kind)) & 1) == 1)
+      var chars = kinds.map(kind => kind.samples.char_list()[rng.below(kind.samples.char_count())])
+      rng.shuffle(edit chars)
+      text = chars.map(char => "{char}").join("")
+      if kinds.has(:visible) and not kinds.has(:control) {
+        expect_saved(school, id, text.repeat(mix))  // This keeps a name from being taken.
+      } else {
+        expect_refused(school, id, text)
+      }
+    }
   })
 }
