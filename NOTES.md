@@ -31,6 +31,7 @@
 - An edit that sends no parts is refused, so it doesn't fork. Of two edits to the same part, the later wins.
 - Two periods, or two departments, can't have names that differ only in case.
 - Minutes are whole numbers: 1 to 1,440 for a period, and 1 to 1,000,000 for an activity. A period's or a department's name has up to 100 characters, a title 200, and a request 64 KiB.
+- In a title, the invisible characters are those that Unicode calls default ignorable, the blank Braille cell, and the marks that lay out annotations and hieroglyphs. An edit that sends back an old title is checked like any other.
 - A teacher has at most 2,000 plans, counting forks, and 2,000 borrowed plans.
 - A plan keeps 20 earlier revisions, and a teacher 2,000 in all. Past a limit, that plan or teacher loses the one replaced longest ago, even if the clock has been set back. An edit that meets both limits drops only its own plan's oldest.
 - Deleting a plan deletes its history, and a fork has only its own. The current revision can be restored like any other.

@@ -7,7 +7,7 @@ import ./locker/access { Viewer, Visible }
 import ./locker/changes
 import ./locker/forks
 import ./locker/updates
-import ./lessons { Edits }
+import ./lessons { Edits, EditsInput }
 import ./merging { Clash, Side }
 import ./paging { Listing, Wanted }
 import ./searching { Query, Search }
@@ -79,7 +79,8 @@ fn show(caller: SignedIn<Text>, request: Request, id: Str) -> LoanView {
   })
 }
 
-fn edit_plan(caller: SignedIn<Text>, request: Request, id: Str, edits: Edits) -> Response {
+fn edit_plan(caller: SignedIn<Text>, request: Request, id: Str, input: EditsInput) -> Response {
+  edits = input.to_edits()
   database.write(request, caller, (state, tx) => {
     edit_and_reply(edit state, access.writer_for(tx), id, tx.new_id(), edits, stamp_for(edit tx))
   })

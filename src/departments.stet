@@ -6,7 +6,8 @@ import server/verbs { Verbs }
 import ./locker/access
 import ./locker/changes
 import ./paging { Listing, Wanted }
-import ./locker/state { database, Department, Name, Teacher }
+import ./locker/state { database, Department, Teacher }
+import ./titles { SentName }
 
 pub fn add_routes(edit router: http.Router<Text>) {
   router.read("GET /departments", list)
@@ -17,7 +18,7 @@ pub fn add_routes(edit router: http.Router<Text>) {
   router.read("GET /me", show_me)
 }
 
-data NewDepartment is Json { name: Name }
+data NewDepartment is Json { name: SentName }
 data DepartmentView is Json { id: Text, name: Text }
 data Assignment is Json { department: Text }
 

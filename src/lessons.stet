@@ -3,10 +3,11 @@ import error
 import json { Json }
 import server/http { Response }
 import ./locker/state { Lesson, State }
-import ./timeline { Activity, Misfit, Timeline, Title }
+import ./timeline { Activity, ActivityMinutes, Misfit, Timeline, Title }
+import ./titles { SentTitle }
 
 // `period` is a period's id.
-pub data Draft is Json { title: Title, period: Text, activities: List<Activity> }
+pub data Draft { title: Title, period: Text, activities: List<Activity> }
 
 // By how many minutes the activities run over the period, or if it's negative, short of it. It's
 // none if there's no such period.
@@ -46,7 +47,31 @@ pub fn from_draft(state: State, draft: Draft) -> Lesson {
 
 // What's left out stays as it was, and `activities` replaces the whole sequence.
 pub data Edits { title: Title? = none, period: Text? = none, activities: List<Activity>? = none }
-pub Edits is Json { null_is_none = false }
+
+// A request is read into these, which check its titles. A Draft or Edits may have stored titles, as
+// a restore's or an update's does, so neither can be read from JSON.
+pub data ActivityInput { title: SentTitle, minutes: ActivityMinutes, notes: Text = "" }
+pub data DraftInput is Json { title: SentTitle, period: Text, activities: List<ActivityInput> }
+
+pub data EditsInput {
+  title: SentTitle? = none,
+  period: Text? = none,
+  activities: List<ActivityInput>? = none,
+}
+
+pub EditsInput is Json { null_is_none = false }
+
+pub fn DraftInput.to_draft(self) -> Draft {
+  Draft { title: @title, period: @period, activities: to_activities(@activities) }
+}
+
+pub fn EditsInput.to_edits(self) -> Edits {
+  Edits { title: @title, period: @period, activities: @activities.map(sent => to_activities(sent)) }
+}
+
+fn to_activities(sent: [ActivityInput]) -> List<Activity> {
+  sent.map(it => Activity { title: it.title, minutes: it.minutes, notes: it.notes })
+}
 
 // The edit that sends all of this lesson.
 pub fn edits_to(lesson: Lesson) -> Edits {

@@ -5,8 +5,9 @@ import server/http { Created, Reply, Request, Response, SignedIn, Staff }
 import server/verbs { Verbs }
 import ./locker/access
 import ./paging { Listing, Wanted }
-import ./locker/state { database, Name, Period, State }
+import ./locker/state { database, Period, State }
 import ./timeline { PeriodMinutes }
+import ./titles { SentName }
 
 pub fn add_routes(edit router: http.Router<Text>) {
   router.read("GET /periods", list)
@@ -15,7 +16,7 @@ pub fn add_routes(edit router: http.Router<Text>) {
   router.write("DELETE /periods/:id", delete)
 }
 
-data PeriodInput is Json { name: Name, minutes: PeriodMinutes }
+data PeriodInput is Json { name: SentName, minutes: PeriodMinutes }
 data PeriodView is Json { id: Text, name: Text, minutes: Int }
 
 fn list(_: SignedIn<Text>, request: Request, wanted: Wanted) -> Listing<PeriodView> {

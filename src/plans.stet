@@ -3,7 +3,7 @@ import server/http { Created, Reply, Request, Response, SignedIn }
 import server/verbs { Verbs }
 import ./locker/access { Viewer }
 import ./locker/changes
-import ./lessons { Draft, Edits }
+import ./lessons { Draft, DraftInput, Edits, EditsInput }
 import ./paging { Listing, Wanted }
 import ./searching { Query, Search }
 import ./locker/state { database, Stamp, stamp_for, State }
@@ -30,7 +30,8 @@ fn list(
   })
 }
 
-fn create(caller: SignedIn<Text>, request: Request, draft: Draft) -> Response {
+fn create(caller: SignedIn<Text>, request: Request, input: DraftInput) -> Response {
+  draft = input.to_draft()
   database.write(request, caller, (state, tx) => {
     create_and_reply(edit state, access.writer_for(tx), tx.new_id(), draft, tx.now)
   })
@@ -70,7 +71,8 @@ fn show(caller: SignedIn<Text>, request: Request, id: Str) -> PlanView {
   })
 }
 
-fn edit_plan(caller: SignedIn<Text>, request: Request, id: Str, edits: Edits) -> Response {
+fn edit_plan(caller: SignedIn<Text>, request: Request, id: Str, input: EditsInput) -> Response {
+  edits = input.to_edits()
   database.write(request, caller, (state, tx) => {
     edit_and_reply(edit state, access.writer_for(tx), id, edits, stamp_for(edit tx))
   })
