@@ -1,7 +1,7 @@
 # Notes
 
 ## Open questions
-- **Should `/borrowed` find a loan by an original that the borrower may no longer see?** The ticket goes by the original's current title, and leaves out only a deleted one. But a borrower could then spell out a private plan's title by searching, against rule 3. So for now an original that's withdrawn, or in another department, has no title to match, like a deleted one. The alternative is to store the title that it had when it was last shared with them, and match that.
+- **Should notes be compared with the base's by place when both sides have added or dropped an activity with that title?** The ticket counts only the fork's and the original's, so for now they are. If both drop a first quiz that had no notes, and one clears the second one's, the update sees no change there and brings the old notes back. The alternative is that such notes clash whenever the two sides differ.
 
 ## What must always hold
 1. A plan is saved only when its activities fill the period exactly, and a refusal tells me how many minutes I'm over or short.
@@ -40,5 +40,6 @@
 - An update's 64 KiB are 65,536 bytes of UTF-8. A clash is reported before that limit, and that limit before a result that doesn't fit its period.
 - A plan saved before histories were kept has one that starts at its revision of that time, with a null `saved_at`. A fork from then has no base, so its `newer` goes by its credit's revision, and in its first update every part that differs clashes.
 - A search compares text as periods' names are compared. So "STRASSE" finds "Straße", "αι" finds "ᾳ", and an accented letter is the same whether it's typed as one character or two.
+- In a search of `/borrowed`, an original that the borrower may not see has no title to match, and no old title is stored.
 - Any white space at either end of `q` is dropped, including tabs and no-break spaces. Its 200 characters are counted as a title's are. Lists other than `/plans`, `/shared` and `/borrowed` ignore `q`.
 - The server doesn't check at startup that its saved tables are in step.
