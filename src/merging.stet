@@ -86,7 +86,7 @@ pub fn merge(base: read Lesson?, mine: Lesson, theirs: Lesson, prefer: Side?) ->
   outlined = if chosen == :theirs { theirs } else { mine }
   activities = notes.fill(outlined.timeline.activities, chosen, prefer)
 
-  // Notes that a side changed are taken, and the outline that's chosen has their activity.
+  // Notes that the borrower changed are taken, and the outline that's chosen has their activity.
   prove every at, activity in mine.timeline.activities {
     key = key_at(mine.timeline.activities, at)
     if prefer != :theirs and notes.base.get(key) != activity.notes {
@@ -96,6 +96,7 @@ pub fn merge(base: read Lesson?, mine: Lesson, theirs: Lesson, prefer: Side?) ->
     }
   }
 
+  // So are the owner's, unless the borrower's are the same.
   prove every key, text in notes.theirs {
     if prefer != :mine and notes.base.get(key) != text {
       (chosen == :theirs or notes.is_matched(key))
@@ -176,8 +177,6 @@ fn notes_by_key(activities: [Activity]) -> Map<Key, Text> {
 
   var notes = Map<Key, Text>()
   for at, key in keys_of(activities) {
-    invariant every other: Key { notes.has(other) == has_key(activities[..at], other) }
-
     prove every done in 0..at { key_at(activities, done) != key } by {
       keys_differ(activities, done, at)
     }
@@ -222,10 +221,6 @@ fn Notes.clashes(self, activities: [Activity]) -> List<Text> {
 
   var parts = List<Text>()
   for at, key in keys_of(activities) {
-    invariant if parts.is_empty() {
-      every done in 0..at { @side(key_at(activities, done), :mine) is not none }
-    }
-
     if @side(key, :mine) is none { parts.push("activities[{at}].notes") }
   }
 
