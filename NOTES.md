@@ -17,12 +17,14 @@
 11. Paging through a search gives me every match once, in the list's usual order, and each reads exactly as it does in the whole list.
 12. Searching changes nothing, and a list without `q` is the whole list.
 13. Unless I say whose I prefer, an update that succeeds has every note that either of us changed since the base.
+14. What's already saved still works: every account logs in, and every plan can be read, forked, restored and updated, whatever its titles.
 
 ## Other rules
 - Anyone can join, under any free name that README.md allows, even one that looks like another's. Until the administrator assigns them to a department, they can't write, share or browse plans. So the administrator should ask a teacher for the id that `GET /me` gives them, and not go by the name.
 - A teacher who is unassigned can still read and delete their own plans. Accounts and departments are never deleted, the administrator can't end an account's tokens, and there's no reset for a forgotten password.
 - Wrong guesses at one name's password are slowed. Logins aren't limited by address.
 - An administrator isn't a teacher, and can't read plans. One who teaches joins with a second account.
+- `ADMIN_NAME` is taken as it's typed, so it can't have white space other than plain spaces inside it. Its only limit in length is 254 bytes.
 - A teacher is in one department at most. One who moves keeps their plans and forks, which all become private. They may share them with the new department, even a fork whose original has been withdrawn.
 - A plan whose period has changed or been removed stays as it was written, is marked `"fits_period": false`, and can still be read, shared and borrowed. An edit, including a borrower's first, has to fit a period as it is now.
 - Giving a plan back keeps the fork, which can then no longer be updated. Borrowing it again allows a new one. Deleting a fork makes its loan follow the original again.
