@@ -1,6 +1,6 @@
 import json
 import random
-import server/scenarios { Reply, anonymous, as_user, kill, start }
+import server/scenarios { Reply, anonymous, as_user, kill, start, wait }
 import ./helpers { sign_up, with_server }
 
 test "a token works until its owner logs out, and a made-up one never does" with scenarios {
@@ -10,6 +10,44 @@ test "a token works until its owner logs out, and a made-up one never does" with
     expect anonymous().with_header("authorization", "Bearer s_guess").get("/me").status() == 401
     expect ann.post("/logout", "").status() == 204
     expect ann.get("/me").status() == 401
+  })
+}
+
+test "a 21st login ends the token that was used longest ago, and nobody else's" with scenarios {
+  with_server(() => {
+    (ann, bo) = (sign_up("ann"), sign_up("bo"))
+    later = List.filled_by(20, _ => helpers.log_in("ann"))
+    expect ann.get("/me").status() == 401
+    for client in later + [bo] { expect client.get("/me").status() == 200 }
+  })
+}
+
+test "a token ends 30 days after its login, even if it's used daily" with scenarios {
+  with_server(() => {
+    bo = sign_up("bo")
+    for _ in 0..29 {
+      wait(24h)
+      expect bo.get("/me").status() == 200
+    }
+
+    wait(48h)
+    expect bo.get("/me").status() == 401
+  })
+}
+
+test "a new ADMIN_PASSWORD changes nothing, and a new ADMIN_NAME adds an administrator"
+    with scenarios {
+  with_server(() => {
+    start(["ADMIN_PASSWORD=deputy password"])
+    expect anonymous().post("/login", `{"name":"head","password":"head password"}`).status() == 200
+    expect anonymous().post("/login", `{"name":"head","password":"deputy password"}`).status()
+      == 401
+
+    start(["ADMIN_NAME=deputy"])
+    for name in ["head", "deputy"] {
+      admin = helpers.log_in(name)
+      expect admin.get("/teachers").status() == 200 and admin.get("/me").status() == 404
+    }
   })
 }
 

@@ -1,3 +1,4 @@
+import json
 import server/scenarios { anonymous }
 import ./helpers { add_department, id_of, log_in, set_department, sign_up, with_server }
 
@@ -11,6 +12,15 @@ test "only the administrator adds a department, and its name is unique" with sce
     departments = ann.get("/departments")
     expect departments.int_at("items.size") == 1 and departments.text_at("items.0.id") == science
     expect anonymous().get("/departments").status() == 401
+  })
+}
+
+test "a department's name has up to 100 characters" with scenarios {
+  with_server(() => {
+    head = log_in("head")
+    _ = add_department(head, "é".repeat(100))
+    refusal = head.post("/departments", json.object().put("name", "é".repeat(101)).finish())
+    expect refusal.status() == 400 and refusal.text_at("field") == "name"
   })
 }
 

@@ -34,3 +34,17 @@ test "a list's pages have each plan once, and its cursors show another departmen
     }
   })
 }
+
+test "every list takes a limit of 1 to 200" with scenarios {
+  with_school(school => {
+    history = "/plans/{school.lend_cells()}/revisions"
+    paths: List<Text> = ["/plans", "/shared", "/borrowed", "/periods", "/departments", history]
+    for path in paths {
+      expect school.ann.get("{path}?limit=200").status() == 200
+      for limit in [0, 201] {
+        refusal = school.ann.get("{path}?limit={limit}")
+        expect refusal.status() == 400 and refusal.text_at("field") == "limit"
+      }
+    }
+  })
+}

@@ -2,8 +2,8 @@ import json
 import time
 import server/scenarios { TestClient, checkpoint, move_clock, power_loss, start, stored_rows }
 import ./helpers {
-  activity, cells, down_from, edit_json, id_of, send_restore, period_json, plan_json, retimed,
-  revisions_of, with_school,
+  activity, cells, created_id, down_from, edit_json, id_of, send_restore, period_json, plan_json,
+  retimed, revisions_of, with_school,
 }
 
 fn edit_times(teacher: TestClient, id: Str, count: Int) {
@@ -204,5 +204,21 @@ test "a restore is refused as an edit would be, and then changes nothing" with s
     expect send_restore(ann, id, 1).text_at("error") == "no_department"
     expect revisions_of(ann, id) == [2, 1]
     expect (stored_rows("plans"), stored_rows("history")) == before
+  })
+}
+
+test "a revision whose period was removed can't be restored, even if one like it is added"
+    with scenarios {
+  with_school(school => {
+    (ann, head, id) = (school.ann, school.head, school.lend_cells())
+    expect head.delete("/periods/{school.single}").status() == 204
+    period = created_id(head.post("/periods", period_json("Single", 50)))
+    expect ann.get("/plans/{id}").json_at("fits_period") == "false"
+
+    moved = ann.patch("/plans/{id}", json.object().put("period", period).finish())
+    expect moved.status() == 200 and moved.int_at("revision") == 2
+    expect moved.json_at("fits_period") == "true"
+    refusal = send_restore(ann, id, 1)
+    expect refusal.status() == 422 and refusal.text_at("error") == "no_such_period"
   })
 }

@@ -94,6 +94,36 @@ test "an update needs a loan, a fork, an original that's shared, and a later rev
   })
 }
 
+test "a first edit forks the original as it is then, and not as it was last read" with scenarios {
+  with_school(school => {
+    (bo, id) = (school.bo, school.lend_cells())
+    expect bo.get("/borrowed/{id}").int_at("plan.revision") == 1
+    school.revise(id, edit_json(cells("Goggles")))
+
+    bos = [activity("Quiz", 5), activity("Lab", 35), activity("Recap", 10)]
+    forked = bo.patch("/borrowed/{id}", edit_json(bos))
+    expect forked.status() == 201 and forked.json_at("plan.activities") == json.encode(bos)
+    expect forked.int_at("plan.credit.revision") == 2 and forked.json_at("newer") == "null"
+    _ = school.refused_update(id, 409, "up_to_date")
+  })
+}
+
+test "a fork that was given back isn't updated, even if the plan is borrowed again" with scenarios {
+  with_school(school => {
+    (bo, id) = (school.bo, school.fork_cells())
+    fork = bo.get("/borrowed/{id}").text_at("plan.id")
+    expect bo.delete("/borrowed/{id}").status() == 204
+    expect bo.put("/borrowed/{id}", "").status() == 204
+    school.revise(id, `{"title":"Hers"}`)
+    expect bo.get("/borrowed/{id}").text_at("status") == "following" and school.newer(id) == "null"
+    _ = school.refused_update(id, 409, "not_forked")
+
+    kept = bo.get("/plans/{fork}")
+    expect kept.text_at("title") == "Mine" and kept.text_at("owner.name") == "bo"
+    expect kept.int_at("revision") == 1
+  })
+}
+
 test "an update has to fit its period as it is now" with scenarios {
   with_school(school => {
     id = school.fork_cells()
@@ -284,5 +314,19 @@ test "an update's activities may have 64 KiB of titles and notes" with scenarios
     updated = send_update(school.bo, id)
     expect_updated(updated, "Cells", [quiz, anns[1], anns[2]])
     expect send_restore(school.bo, updated.text_at("plan.id"), 2).status() == 200
+  })
+}
+
+test "an update is refused for a clash, then for its size, and only then for its period"
+    with scenarios {
+  with_school(school => {
+    bos = [activity("Quiz", 10, "m".repeat(40_000)), activity("Lab", 30), activity("Recap", 10)]
+    id = school.fork_cells(edit_json(bos, "Mine"))
+    school.revise(id, edit_json(cells("t".repeat(40_000)), "Hers"))
+    expect school.head.put("/periods/{school.single}", period_json("Single", 45)).status() == 200
+
+    expect school.refused_update(id, 409, "both_changed").json_at("parts") == `["title"]`
+    _ = school.refused_update(id, 413, "too_large", "mine")
+    expect school.bo.get("/borrowed/{id}").int_at("plan.revision") == 1 and school.newer(id) == "2"
   })
 }
