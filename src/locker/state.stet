@@ -1,4 +1,6 @@
-// The stored data, and the rules that every change to it has to follow.
+// The stored data. The rules that every change to it has to follow are in rules.stet.
+part rules
+
 import unicode
 import server/private_rows { Private }
 import server/saved_state { Tx }
@@ -193,189 +195,3 @@ spec fn State.authors_exist(self) -> Bool {
 }
 
 pub proof fn new_state_is_valid() { claim State {}.is_valid() }
-
-// Only the rules may call this, since it reads anyone's plan (see main.stet).
-fn opened(stored: Private<Plan>) -> Plan {
-  stored.read(private_rows.read_as(stored.owner)) else panic("an owner can read their own row")
-}
-
-pub State is saved_state.Stored {
-  keeps_members = true
-
-  fn rules(before: State, after: State, edit tx: Tx) {
-    // A new table won't compile until it's listed here.
-    State { periods, departments, teachers, plans, history, shares, loans } = after
-    is_admin = tx.role >= admin_role
-
-    admin_sets_periods = periods.all_changes(before.periods, (_, _, _) => is_admin)
-    kept_admin_sets_periods =
-      tx.keeps_rule("only an administrator sets periods", admin_sets_periods)
-    proved require kept_admin_sets_periods
-
-    admin_assigns = departments.all_changes(before.departments, (_, _, _) => is_admin)
-      and teachers.all_changes(before.teachers, (id, was, now) => {
-        is_joining = id == tx.user_id and was is none and now?.department is none
-        is_admin or is_joining
-      })
-
-    kept_admin_assigns =
-      tx.keeps_rule("only an administrator sets departments and assigns teachers", admin_assigns)
-    proved require kept_admin_assigns
-
-    own_plans = plans.all_old_rows(before.plans, stored => stored.owner == tx.user_id)
-      and plans.all_new_values(before.plans, stored => stored.owner, id => id == tx.user_id)
-    kept_own_plans = tx.keeps_rule("only its owner changes a plan", own_plans)
-    proved require kept_own_plans
-
-    // A Timeline's activities add up to its length, so this only has to compare that length.
-    plans_fit = plans.all_changes(before.plans, (_, _, now) => {
-      now is not some(stored) or after.fits_period(opened(stored).lesson)
-    })
-
-    kept_plans_fit = tx.keeps_rule("a plan is saved only if it fills its period", plans_fit)
-    proved require kept_plans_fit
-
-    owner_shares = shares.all_changes(before.shares, ((owner, id), _, now) => match now {
-      some(department) => owner == tx.user_id
-        and plans.get(id)?.owner == owner
-        and after.department_of(owner) == department
-      none => owner == tx.user_id or before.department_of(owner) != after.department_of(owner)
-    })
-
-    kept_owner_shares =
-      tx.keeps_rule("only its owner shares a plan, and with their own department", owner_shares)
-    proved require kept_owner_shares
-
-    sharing_ends = teachers.all_changes(before.teachers, (id, was, now) => {
-      was?.department == now?.department or shares.count_under(id) == 0
-    })
-      and plans.all_changes(before.plans, (id, was, now) => {
-        was is not some(stored) or now is not none or not shares.has((stored.owner, id))
-      })
-
-    kept_sharing_ends =
-      tx.keeps_rule("sharing ends when the owner moves or the plan is deleted", sharing_ends)
-    proved require kept_sharing_ends
-
-    own_loans = loans.all_changes(before.loans, ((borrower, _), _, _) => borrower == tx.user_id)
-    kept_own_loans = tx.keeps_rule("only the borrower changes a loan", own_loans)
-    proved require kept_own_loans
-
-    credit_is_kept = plans.all_changes(before.plans, (_, was, now) => match (was, now) {
-      (some(earlier), some(later)) => opened(earlier).credit == opened(later).credit
-      _ => true
-    })
-
-    kept_credit_is_kept = tx.keeps_rule("a plan's credit never changes", credit_is_kept)
-    proved require kept_credit_is_kept
-
-    // A credit quotes a revision, so two versions of a plan must never have the same one.
-    revisions_count = plans.all_changes(before.plans, (_, was, now) => match (was, now) {
-      (some(earlier), some(later)) =>
-        opened(earlier).revision.checked_add(1) == opened(later).revision
-      (none, some(made)) => opened(made).revision == 1
-      (_, none) => true
-    })
-
-    kept_revisions_count =
-      tx.keeps_rule("a plan's revision goes up by one with each edit", revisions_count)
-    proved require kept_revisions_count
-
-    own_history = history.all_changes(before.history, ((owner, _, _), _, _) => owner == tx.user_id)
-    kept_own_history = tx.keeps_rule("only its owner changes a history", own_history)
-    proved require kept_own_history
-
-    history_is_true = history.all_changes(before.history, ((owner, id, number), was, now) => {
-      now is not some(replaced)
-        or (was is none
-          and before.plans.get(id) is some(stored)
-          and stored.owner == owner
-          and opened(stored) == replaced.plan
-          and replaced.plan.revision == number)
-    })
-
-    kept_history_is_true =
-      tx.keeps_rule("a kept revision is the plan as it was, and never changes", history_is_true)
-    proved require kept_history_is_true
-
-    history_follows = plans.all_changes(before.plans, (id, was, now) => match (was, now) {
-      (some(earlier), some(_)) => history.has((earlier.owner, id, opened(earlier).revision))
-      (some(earlier), none) => history.count_under((earlier.owner, id)) == 0
-      (none, _) => true
-    })
-
-    kept_history_follows =
-      tx.keeps_rule("an edit adds to a plan's history, and a deletion deletes it", history_follows)
-    proved require kept_history_follows
-
-    saves_are_dated = plans.all_changes(before.plans, (_, _, now) => {
-      now is not some(stored) or opened(stored).saved_at == tx.now
-    })
-
-    kept_saves_are_dated = tx.keeps_rule("a revision says when it was saved", saves_are_dated)
-    proved require kept_saves_are_dated
-
-    one_fork = plans.all_changes(before.plans, (id, was, now) => {
-      if was is none and now is some(stored) and opened(stored).credit is some(credit) {
-        key = (stored.owner, credit.plan)
-        before.loans.get(key) is some(loan)
-          and loan.fork is none
-          and loans.get(key)?.fork == id
-          and before.plans.get(credit.plan) is some(original)
-          and original.owner == credit.author
-          and opened(original).revision == credit.revision
-      } else {
-        true
-      }
-    })
-
-    kept_one_fork = tx.keeps_rule("a loan is forked once, and credits the owner", one_fork)
-    proved require kept_one_fork
-
-    // Without this, a route could clear `fork`, and the next edit would make a second copy.
-    fork_is_remembered = loans.all_changes(before.loans, (_, was, now) => {
-      was?.fork is not some(fork) or now is none or now?.fork == fork or not plans.has(fork)
-    })
-
-    kept_fork_is_remembered =
-      tx.keeps_rule("a loan remembers its fork until that's deleted", fork_is_remembered)
-    proved require kept_fork_is_remembered
-
-    base_is_true = loans.all_changes(before.loans, ((_, id), _, now) => {
-      if now is some(loan) and loan.fork is not none {
-        before.plans.get(id) is some(original)
-          and loan.base
-            == Base { revision: opened(original).revision, lesson: opened(original).lesson }
-      } else {
-        now?.base is none
-      }
-    })
-
-    kept_base_is_true =
-      tx.keeps_rule("a fork's base is set only to the original as it is now", base_is_true)
-    proved require kept_base_is_true
-
-    if not tx.skips_proof {
-      proved require if before.is_valid() { after.is_valid() }
-    }
-
-    histories_are_limited = history.all_changes(before.history, ((owner, id, _), _, _) => {
-      history.count_under((owner, id)) <= max_revisions_per_plan
-        and history.count_under(owner) <= max_revisions_per_teacher
-    })
-
-    tx.guard_rule("histories are limited", histories_are_limited)
-
-    // A request can break these, and then gets 409 and the message.
-    tx.guard_rule(
-      "a teacher's plans are limited",
-      plans.count_by(it => it.owner, tx.user_id) <= max_plans_per_teacher,
-      message: "You have too many plans. Delete one first.",
-    )
-    tx.guard_rule(
-      "a teacher's loans are limited",
-      loans.count_under(tx.user_id) <= max_loans_per_teacher,
-      message: "You have borrowed too many plans. Give one back first.",
-    )
-  }
-}
