@@ -9,6 +9,10 @@ import ./titles { SentTitle }
 // `period` is a period's id.
 pub data Draft { title: Title, period: Text, activities: List<Activity> }
 
+pub spec fn draft_of(lesson: Lesson) -> Draft {
+  Draft { title: lesson.title, period: lesson.period, activities: lesson.timeline.activities }
+}
+
 // By how many minutes the activities run over the period, or if it's negative, short of it. It's
 // none if there's no such period.
 pub spec fn excess_of(state: State, period_id: Str, activities: [Activity]) -> Int? {

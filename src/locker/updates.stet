@@ -2,7 +2,7 @@
 import error
 import ./access { Viewer }
 import ./changes
-import ./state { Base, Lesson, Loan, Stamp, State }
+import ./state { Base, Loan, Stamp, State }
 import ../lessons { Edits }
 import ../merging { Side }
 
@@ -53,13 +53,9 @@ pub spec fn is_updated(
     and after.loans.row((teacher_id, id))
       == Loan { fork, base: Base { revision: original.revision, lesson: original.lesson } }
     and before.plan_at(fork)?.lesson is some(mine)
-    and after.plan_at(fork)?.lesson is some(merged)
-    and (prefer == :theirs or has_changes(merged, loan.base, mine))
-    and (prefer == :mine or has_changes(merged, loan.base, original.lesson))
-}
-
-spec fn has_changes(merged: Lesson, base: Base?, side: Lesson) -> Bool {
-  merging.keeps_changes(base?.lesson, side, merged.title, merged.period, merged.timeline.activities)
+    and after.plan_at(fork).map(it => lessons.draft_of(it.lesson)) is some(merged)
+    and (prefer == :theirs or merging.keeps_changes(merged, loan.base?.lesson, mine))
+    and (prefer == :mine or merging.keeps_changes(merged, loan.base?.lesson, original.lesson))
 }
 
 // Merges the plan `id` into the viewer's fork of it, as one edit, and moves the base.
