@@ -73,11 +73,12 @@ fn log_out(caller: SignedIn<Text>, request: Request) -> Response {
   members.log_out(request, caller, database)
 }
 
-data NewPassword is Json { password: Password, new_password: Password }
+data PasswordInput is Json { password: Password, new_password: Password }
 
 // This ends all of the caller's tokens, and the library adds a new one to the reply.
-fn change_password(caller: SignedIn<Text>, request: Request, sent: NewPassword) -> Response {
-  members.new_password(request, caller, sent.password, sent.new_password, database, (_, member) => {
+fn change_password(caller: SignedIn<Text>, request: Request, input: PasswordInput) -> Response {
+  PasswordInput { password, new_password } = input
+  members.new_password(request, caller, password, new_password, database, (_, member) => {
     member.to_response()
   })
 }

@@ -7,8 +7,10 @@ import ./locker/access { Viewer, Visible }
 import ./locker/changes
 import ./locker/forks
 import ./locker/updates
-import ./lessons { Edits, EditsInput }
+import ./lesson_inputs { EditsInput }
+import ./lessons { Edits }
 import ./merging { Clash, Side }
+import ./misfits
 import ./paging { Listing, Wanted }
 import ./searching { Query, Search }
 import ./locker/state { database, Loan, Stamp, stamp_for, State }
@@ -97,7 +99,7 @@ fn edit_and_reply(
   spec excess = forks.edit_excess(old state, viewer.id, id, edits)
   claim (succeeds and result.status is 200 | 201) == (excess == 0)
   claim if excess is some(minutes) and minutes != 0 {
-    succeeds and lessons.tells_excess(result, minutes)
+    succeeds and misfits.tells_excess(result, minutes)
   }
 
   claim if excess != 0 {
@@ -110,7 +112,7 @@ fn edit_and_reply(
   }
 
   forks.edit_borrowed(edit state, viewer, id, new_id, edits, stamp) catch Misfit(misfit) {
-    return lessons.refuse(misfit)
+    return misfits.refuse(misfit)
   }
 
   loan = access.loan(state, viewer, id)
@@ -118,12 +120,12 @@ fn edit_and_reply(
   http.json_of(status, view(state, viewer, id, loan, views.whole))
 }
 
-data Updating { prefer: Side? = none }
-Updating is Json { null_is_none = false }
+data UpdateInput { prefer: Side? = none }
+UpdateInput is Json { null_is_none = false }
 
-fn update(caller: SignedIn<Text>, request: Request, id: Str, wanted: Updating) -> Response {
+fn update(caller: SignedIn<Text>, request: Request, id: Str, input: UpdateInput) -> Response {
   database.write(request, caller, (state, tx) => {
-    update_and_reply(edit state, access.writer_for(tx), id, wanted.prefer, stamp_for(edit tx))
+    update_and_reply(edit state, access.writer_for(tx), id, input.prefer, stamp_for(edit tx))
   })
 }
 
@@ -142,7 +144,7 @@ fn update_and_reply(
 
   updates.update(edit state, viewer, id, prefer, stamp) catch failure {
     match failure {
-      Misfit(misfit) => return lessons.refuse(misfit)
+      Misfit(misfit) => return misfits.refuse(misfit)
       Clash(clash) => return refuse_clash(clash)
       error.Error(refusal) => fail refusal
     }

@@ -7,7 +7,7 @@ import ./locker/access
 import ./locker/changes
 import ./paging { Listing, Wanted }
 import ./locker/state { database, Department, Teacher }
-import ./titles { SentName }
+import ./titles { NameInput }
 
 pub fn add_routes(edit router: http.Router<Text>) {
   router.read("GET /departments", list)
@@ -18,9 +18,9 @@ pub fn add_routes(edit router: http.Router<Text>) {
   router.read("GET /me", show_me)
 }
 
-data NewDepartment is Json { name: SentName }
+data DepartmentInput is Json { name: NameInput }
 data DepartmentView is Json { id: Text, name: Text }
-data Assignment is Json { department: Text }
+data AssignmentInput is Json { department: Text }
 
 data TeacherView { id: Text, name: Text, department: Text? }
 TeacherView is Json { writes_null = true }
@@ -33,16 +33,16 @@ fn list(_: SignedIn<Text>, request: Request, wanted: Wanted) -> Listing<Departme
   })
 }
 
-fn create(caller: Staff<Text>, request: Request, new: NewDepartment) -> Response {
+fn create(caller: Staff<Text>, request: Request, input: DepartmentInput) -> Response {
   database.write(request, caller, (state, tx) => {
     access.check_admin(tx)
-    (id, department) = (tx.new_id(), Department { name: new.name })
+    (id, department) = (tx.new_id(), Department { name: input.name })
     if state.departments.has_conflict(id, department) {
       fail error.conflict("Another department has that name.", code: "taken")
     }
 
     state.departments.insert(id, department)
-    Created(DepartmentView { id, name: new.name }).respond()
+    Created(DepartmentView { id, name: input.name }).respond()
   })
 }
 
@@ -53,14 +53,14 @@ fn list_teachers(_: Staff<Text>, request: Request, wanted: Wanted) -> Listing<Te
   })
 }
 
-fn assign(caller: Staff<Text>, request: Request, id: Str, to: Assignment) -> Response {
+fn assign(caller: Staff<Text>, request: Request, id: Str, input: AssignmentInput) -> Response {
   database.write(request, caller, (state, tx) => {
     access.check_admin(tx)
-    if not state.departments.has(to.department) {
+    if not state.departments.has(input.department) {
       fail error.new(422, "There's no such department.", code: "no_such_department")
     }
 
-    http.json_of(200, view(id, changes.move_teacher(edit state, id, to.department)))
+    http.json_of(200, view(id, changes.move_teacher(edit state, id, input.department)))
   })
 }
 

@@ -1,10 +1,8 @@
-// Turns what a teacher sends into a lesson that can be saved, or says why it can't be.
+// Makes a lesson that fills its period, from a draft or by editing another lesson.
 import error
-import json { Json }
-import server/http { Response }
 import ./locker/state { Lesson, State }
-import ./timeline { Activity, ActivityMinutes, Misfit, Timeline, Title }
-import ./titles { SentTitle }
+import ./timeline { Activity, Misfit, Timeline }
+import ./titles { Title }
 
 // `period` is a period's id.
 pub data Draft { title: Title, period: Text, activities: List<Activity> }
@@ -52,31 +50,6 @@ pub fn from_draft(state: State, draft: Draft) -> Lesson {
 // What's left out stays as it was, and `activities` replaces the whole sequence.
 pub data Edits { title: Title? = none, period: Text? = none, activities: List<Activity>? = none }
 
-// A request is read into these, which check its titles. A Draft or Edits may have stored titles, as
-// a restore's or an update's does, so neither can be read from JSON.
-pub data ActivityInput { title: SentTitle, minutes: ActivityMinutes, notes: Text = "" }
-pub data DraftInput is Json { title: SentTitle, period: Text, activities: List<ActivityInput> }
-
-pub data EditsInput {
-  title: SentTitle? = none,
-  period: Text? = none,
-  activities: List<ActivityInput>? = none,
-}
-
-pub EditsInput is Json { null_is_none = false }
-
-pub fn DraftInput.to_draft(self) -> Draft {
-  Draft { title: @title, period: @period, activities: to_activities(@activities) }
-}
-
-pub fn EditsInput.to_edits(self) -> Edits {
-  Edits { title: @title, period: @period, activities: @activities.map(sent => to_activities(sent)) }
-}
-
-fn to_activities(sent: [ActivityInput]) -> List<Activity> {
-  sent.map(it => Activity { title: it.title, minutes: it.minutes, notes: it.notes })
-}
-
 // The edit that sends all of this lesson.
 pub fn edits_to(lesson: Lesson) -> Edits {
   claim result.title == lesson.title
@@ -121,50 +94,4 @@ pub fn edited(state: State, lesson: Lesson, edits: Edits) -> Lesson {
     period: edits.period else lesson.period,
     activities: edits.activities else lesson.timeline.activities,
   })
-}
-
-// An error's usual fields, and the minutes as a number too.
-data Refusal is Json {
-  error: Text,
-  message: Text,
-  minutes_over: Int? = none,
-  minutes_short: Int? = none,
-}
-
-// The reply is a 422 whose JSON has the minutes over or short, and not both.
-pub spec fn tells_excess(reply: Response, excess: Int) -> Bool {
-  reply.status == 422 and reply.bytes() is some(body) and any refusal: Refusal {
-    json.spells(body, refusal)
-      and if excess > 0 {
-        refusal.error == "runs_over"
-          and refusal.minutes_over == excess
-          and refusal.minutes_short is none
-      } else {
-        refusal.error == "runs_short"
-          and refusal.minutes_short == -excess
-          and refusal.minutes_over is none
-      }
-  }
-}
-
-pub fn refuse(misfit: Misfit) -> Response {
-  claim result.status == 422
-  claim every excess: Int {
-    if misfit.reports(excess) { tells_excess(result, excess) }
-  }
-
-  refusal = match misfit {
-    :over(minutes) => Refusal {
-      error: "runs_over",
-      message: "The activities run {minutes.with_noun("minute", "minutes")} over the period.",
-      minutes_over: minutes,
-    }
-    :short(minutes) => Refusal {
-      error: "runs_short",
-      message: "The activities run {minutes.with_noun("minute", "minutes")} short of the period.",
-      minutes_short: minutes,
-    }
-  }
-
-  http.json(422, json.encode(refusal))
 }

@@ -7,7 +7,7 @@ import ./locker/access
 import ./paging { Listing, Wanted }
 import ./locker/state { database, Period, State }
 import ./timeline { PeriodMinutes }
-import ./titles { SentName }
+import ./titles { NameInput }
 
 pub fn add_routes(edit router: http.Router<Text>) {
   router.read("GET /periods", list)
@@ -16,7 +16,7 @@ pub fn add_routes(edit router: http.Router<Text>) {
   router.write("DELETE /periods/:id", delete)
 }
 
-data PeriodInput is Json { name: SentName, minutes: PeriodMinutes }
+data PeriodInput is Json { name: NameInput, minutes: PeriodMinutes }
 data PeriodView is Json { id: Text, name: Text, minutes: Int }
 
 fn list(_: SignedIn<Text>, request: Request, wanted: Wanted) -> Listing<PeriodView> {

@@ -3,7 +3,9 @@ import server/http { Created, Reply, Request, Response, SignedIn }
 import server/verbs { Verbs }
 import ./locker/access { Viewer }
 import ./locker/changes
-import ./lessons { Draft, DraftInput, Edits, EditsInput }
+import ./lesson_inputs { DraftInput, EditsInput }
+import ./lessons { Draft, Edits }
+import ./misfits
 import ./paging { Listing, Wanted }
 import ./searching { Query, Search }
 import ./locker/state { database, Stamp, stamp_for, State }
@@ -47,7 +49,7 @@ fn create_and_reply(
   spec excess = changes.draft_excess(old state, viewer.id, draft)
   claim (succeeds and result.status == 201) == (excess == 0)
   claim if excess is some(minutes) and minutes != 0 {
-    succeeds and lessons.tells_excess(result, minutes)
+    succeeds and misfits.tells_excess(result, minutes)
   }
 
   claim if excess == 0 {
@@ -59,7 +61,7 @@ fn create_and_reply(
   claim if excess == 0 and (old state).is_valid() { access.is_private(state, viewer.id, id) }
 
   changes.add_plan(edit state, viewer, id, draft, now) catch Misfit(misfit) {
-    return lessons.refuse(misfit)
+    return misfits.refuse(misfit)
   }
 
   Created(views.whole(state, access.plan(state, viewer, id))).respond()
@@ -88,7 +90,7 @@ pub fn edit_and_reply(
   spec excess = changes.revision_excess(old state, viewer.id, id, edits)
   claim (succeeds and result.status == 200) == (excess == 0)
   claim if excess is some(minutes) and minutes != 0 {
-    succeeds and lessons.tells_excess(result, minutes)
+    succeeds and misfits.tells_excess(result, minutes)
   }
 
   claim if excess == 0 {
@@ -98,7 +100,7 @@ pub fn edit_and_reply(
   }
 
   changes.revise(edit state, viewer, id, edits, stamp) catch Misfit(misfit) {
-    return lessons.refuse(misfit)
+    return misfits.refuse(misfit)
   }
 
   http.json_of(200, views.whole(state, access.plan(state, viewer, id)))

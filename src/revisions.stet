@@ -6,6 +6,7 @@ import ./locker/access { Viewer }
 import ./locker/changes
 import ./locker/history
 import ./lessons
+import ./misfits
 import ./plans
 import ./paging { Listing, Wanted }
 import ./locker/state { database, Plan, Stamp, stamp_for, State }
@@ -68,11 +69,11 @@ fn show(caller: SignedIn<Text>, request: Request, id: Str, n: Int) -> RevisionVi
   })
 }
 
-data Restoring is Json { revision: Int }
+data RestoreInput is Json { revision: Int }
 
-fn restore(caller: SignedIn<Text>, request: Request, id: Str, wanted: Restoring) -> Response {
+fn restore(caller: SignedIn<Text>, request: Request, id: Str, input: RestoreInput) -> Response {
   database.write(request, caller, (state, tx) => {
-    restore_and_reply(edit state, access.writer_for(tx), id, wanted.revision, stamp_for(edit tx))
+    restore_and_reply(edit state, access.writer_for(tx), id, input.revision, stamp_for(edit tx))
   })
 }
 
@@ -91,7 +92,7 @@ fn restore_and_reply(
       and if excess == 0 {
         changes.is_revised(state, old state, id, edits, stamp.time)
       } else {
-        excess is not some(minutes) or (succeeds and lessons.tells_excess(result, minutes))
+        excess is not some(minutes) or (succeeds and misfits.tells_excess(result, minutes))
       }
   } else {
     fails

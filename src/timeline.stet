@@ -1,10 +1,7 @@
 // A sequence of activities that fills a class period exactly.
 import json { Json }
-import unicode
 import server/store
-
-pub type Title = Text
-  where not unicode.trim(it).is_empty() and it.char_count() <= 200, "must have 1 to 200 characters"
+import ./titles { Title }
 
 pub type PeriodMinutes = Int where 1 <= it <= 1_440
 

@@ -1,13 +1,19 @@
-// What a request may send as a title, or as a period's or a department's name. The stored types are
-// looser, since they have to hold whatever was saved before this rule.
+// A plan's or an activity's title, and a period's or a department's name.
 import unicode
-import ./locker/state { Name }
-import ./timeline { Title }
 
-pub type SentTitle = Title
+// These two are stored, so they have to allow all that any build has saved. Tightening either one
+// shuts old data out. To refuse more, tighten the two below them.
+pub type Title = Text
+  where not unicode.trim(it).is_empty() and it.char_count() <= 200, "must have 1 to 200 characters"
+
+pub type Name = Text
+  where not unicode.trim(it).is_empty() and it.char_count() <= 100, "must have 1 to 100 characters"
+
+// What a request may send.
+pub type TitleInput = Title
   where is_readable(it), "must have a visible character, and no control character but white space"
 
-pub type SentName = Name
+pub type NameInput = Name
   where is_readable(it), "must have a visible character, and no control character but white space"
 
 fn is_readable(text: Str) -> Bool {

@@ -5,7 +5,8 @@ import unicode
 import server/private_rows { Private }
 import server/saved_state { Tx }
 import server/store
-import ../timeline { PeriodMinutes, Timeline, Title }
+import ../timeline { PeriodMinutes, Timeline }
+import ../titles { Name, Title }
 
 // The administrator's role. Everyone else has 0.
 pub const admin_role = 1
@@ -16,9 +17,6 @@ const max_loans_per_teacher = 2_000
 // These count earlier revisions, and not the current ones.
 internal const max_revisions_per_plan = 20
 internal const max_revisions_per_teacher = 2_000
-
-pub type Name = Text
-  where not unicode.trim(it).is_empty() and it.char_count() <= 100, "must have 1 to 100 characters"
 
 // A kind of class period, such as a single or a double.
 pub data Period { name: Name, minutes: PeriodMinutes }
