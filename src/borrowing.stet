@@ -6,6 +6,7 @@ import server/verbs { Verbs }
 import ./locker/access { Viewer, Visible }
 import ./locker/changes
 import ./locker/forks
+import ./locker/lists
 import ./locker/updates
 import ./lesson_inputs { EditsInput }
 import ./lessons { Edits }
@@ -60,7 +61,7 @@ fn list(
 ) -> Listing<LoanView> {
   database.read(request, state => {
     viewer = access.viewer_for(caller)
-    access.loans(state, viewer, wanted, Search(query.q), (id, loan) => {
+    lists.loans(state, viewer, wanted, Search(query.q), (id, loan) => {
       view(state, viewer, id, loan, views.summary)
     })
   })

@@ -1,5 +1,5 @@
-// A slow, plain merge, which is written from the ticket's words and calls none of the server's
-// code.
+// A slow, plain merge, which is written from the rules under "Catching up" in README.md and calls
+// none of the server's code.
 import random
 import ./helpers { SentActivity }
 import ./locker/state { Lesson }

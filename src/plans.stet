@@ -3,6 +3,7 @@ import server/http { Created, Reply, Request, Response, SignedIn }
 import server/verbs { Verbs }
 import ./locker/access { Viewer }
 import ./locker/changes
+import ./locker/lists
 import ./lesson_inputs { DraftInput, EditsInput }
 import ./lessons { Draft, Edits }
 import ./misfits
@@ -28,7 +29,7 @@ fn list(
 ) -> Listing<PlanView> {
   database.read(request, state => {
     viewer = access.viewer_for(caller)
-    access.own_plans(state, viewer, wanted, Search(query.q), plan => views.summary(state, plan))
+    lists.own_plans(state, viewer, wanted, Search(query.q), plan => views.summary(state, plan))
   })
 }
 

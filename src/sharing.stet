@@ -3,6 +3,7 @@ import server/http { Request, Response, SignedIn }
 import server/verbs { Verbs }
 import ./locker/access
 import ./locker/changes
+import ./locker/lists
 import ./paging { Listing, Wanted }
 import ./searching { Query, Search }
 import ./locker/state { database }
@@ -36,6 +37,6 @@ fn browse(
 ) -> Listing<PlanView> {
   database.read(request, state => {
     viewer = access.viewer_for(caller)
-    access.shared_plans(state, viewer, wanted, Search(query.q), plan => views.summary(state, plan))
+    lists.shared_plans(state, viewer, wanted, Search(query.q), plan => views.summary(state, plan))
   })
 }

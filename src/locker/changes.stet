@@ -1,4 +1,5 @@
-// Every change to a plan, a share or a loan, but for a borrower's edit, which is in forks.stet.
+// Saving, editing, deleting and sharing one's own plan, borrowing and giving back, and moving a
+// teacher. A borrower's edit is in forks.stet, and their update in updates.stet.
 import error
 import server/private_rows { Private }
 import ./access { Viewer }
@@ -48,7 +49,7 @@ pub fn add_plan(edit state: State, viewer: Viewer, id: Str, draft: Draft, now: M
   state.plans.insert(id, Private(viewer.id, Plan { lesson: Frozen.of(lesson), saved_at: now }))
 }
 
-// The same, for an edit of one's own plan.
+// The excess that an owner's edit is judged by, or none if it's refused for another reason.
 pub spec fn revision_excess(state: State, teacher_id: Str, id: Str, edits: Edits) -> Int? {
   if state.plans.row(id)?.owner != teacher_id { return none }
   if state.teachers.row(teacher_id)?.department is none { return none }

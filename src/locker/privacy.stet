@@ -5,6 +5,7 @@ import ./access { Viewer, Visible, may_see }
 import ./changes
 import ./forks
 import ./history
+import ./lists
 import ./state { Loan, Plan, Stamp, State }
 import ./updates
 import ../lessons { Draft, Edits }
@@ -203,11 +204,11 @@ pub proof fn hidden_rows_change_no_match(
   require looks_same(one, other, viewer.id)
 
   claim identical(
-    access.find_match(one, viewer, id, search),
-    access.find_match(other, viewer, id, search),
+    lists.find_match(one, viewer, id, search),
+    lists.find_match(other, viewer, id, search),
   )
-  claim access.find_loan_match(one, viewer, id, search)
-    == access.find_loan_match(other, viewer, id, search)
+  claim lists.find_loan_match(one, viewer, id, search)
+    == lists.find_loan_match(other, viewer, id, search)
 }
 
 // Whether `onlooker` is meant to notice a call by the teacher.

@@ -1,5 +1,5 @@
 import json
-import server/scenarios { Reply, checkpoint, kill, start, stored_rows }
+import server/scenarios { Reply, kill, start, stored_rows }
 import ../helpers {
   School, SentActivity, activity, down_from, period_json, revisions_of, send_restore, send_update,
   cells, edit_json, id_of, set_department, with_school,
