@@ -3,7 +3,7 @@
 import tasks
 import server/scenarios { power_loss, start }
 import ./helpers {
-  id_of, period_json, plan_json, retimed, revisions_of, send_restore, send_update, School,
+  School, id_of, lasting, period_json, plan_json, retimed, revisions_of, send_restore, send_update,
   set_department, with_school,
 }
 
@@ -64,7 +64,7 @@ test "a save that races a new period length is judged by one length or the other
     (saved, _) = simulate(
       only: [],
       () => tasks.all(
-        () => school.ann.post("/plans", plan_json("Cells", school.single, [50])),
+        () => school.ann.post("/plans", plan_json("Cells", school.single, lasting([50]))),
         () => school.head.put("/periods/{school.single}", period_json("Single", 45)),
       ),
     )
@@ -99,7 +99,7 @@ test "whatever fails, an acknowledged plan is kept and a retry doesn't save it t
     with scenarios {
   with_school(school => {
     ann = school.ann.with_header("idempotency-key", "cells")
-    plan = plan_json("Cells", school.single, [50])
+    plan = plan_json("Cells", school.single, lasting([50]))
     reply = simulate(() => ann.post("/plans", plan))
     if reply.end is :status(201) {
       expect school.ann.get("/plans/{reply.text_at("id")}").body == reply.body

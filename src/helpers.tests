@@ -49,17 +49,32 @@ pub fn hire(head: TestClient, name: Str, department: Str) -> TestClient {
 // A draft or an edit may have any numbers in it, so this isn't the server's own type.
 pub data SentActivity is json.Json { title: Text, minutes: Int, notes: Text }
 
-pub fn activities(lengths: [Int]) -> List<SentActivity> {
-  lengths.map(minutes => SentActivity { title: "Task", minutes, notes: "In pairs" })
+pub fn activity(title: Str, minutes: Int, notes: Str = "") -> SentActivity {
+  SentActivity { title, minutes, notes }
 }
 
-pub fn plan_json(title: Str, period: Str, lengths: [Int]) -> Text {
-  json.object()
-    .put("title", title)
-    .put("period", period)
-    .put("activities", activities(lengths))
-    .finish()
+// Activities that differ only in their minutes.
+pub fn lasting(lengths: [Int]) -> List<SentActivity> {
+  lengths.map(minutes => activity("Task", minutes, "In pairs"))
 }
+
+// Quiz 10, Lab 30 and Recap 10, with these notes for the lab.
+pub fn cells(lab_notes: Str = "") -> List<SentActivity> {
+  [activity("Quiz", 10), activity("Lab", 30, lab_notes), activity("Recap", 10)]
+}
+
+data SentPlan is json.Json { title: Text?, period: Text?, activities: List<SentActivity>? }
+
+// The body of a new plan, or of an edit that sends just these parts.
+pub fn plan_json(
+  title: Str? = none,
+  period: Str? = none,
+  activities: [SentActivity]? = none,
+) -> Text {
+  json.encode(SentPlan { title, period, activities })
+}
+
+pub fn retimed(lengths: [Int]) -> Text { plan_json(activities: lasting(lengths)) }
 
 // Ann and Bo teach science, and Cy teaches history. A single is 50 minutes, and a double is 100.
 pub data School {
@@ -92,12 +107,7 @@ pub fn with_school(scene: fn(School)) { with_server(() => scene(open_school())) 
 
 // Saves a private plan for a single period, and returns its id.
 pub fn School.write_plan(self, teacher: TestClient, title: Str) -> Text {
-  created_id(teacher.post("/plans", plan_json(title, @single, [10, 40])))
-}
-
-// The body of an edit that replaces a plan's activities.
-pub fn retimed(lengths: [Int]) -> Text {
-  json.object().put("activities", activities(lengths)).finish()
+  created_id(teacher.post("/plans", plan_json(title, @single, lasting([10, 40]))))
 }
 
 pub fn School.share_plan(self, teacher: TestClient, title: Str) -> Text {
@@ -127,28 +137,12 @@ pub fn revisions_of(teacher: TestClient, id: Str, limit: Int = 50) -> List<Int> 
 
 pub fn down_from(high: Int, low: Int) -> List<Int> { List.filled_by(high - low + 1, i => high - i) }
 
-pub fn activity(title: Str, minutes: Int, notes: Str = "") -> SentActivity {
-  SentActivity { title, minutes, notes }
-}
-
-// Quiz 10, Lab 30 and Recap 10, with these notes for the lab.
-pub fn cells(lab_notes: Str = "") -> List<SentActivity> {
-  [activity("Quiz", 10), activity("Lab", 30, lab_notes), activity("Recap", 10)]
-}
-
-// The body of an edit that sends these activities, and any title or period.
-pub fn edit_json(activities: [SentActivity], title: Str? = none, period: Str? = none) -> Text {
-  json.encode(SentEdit { title, period, activities })
-}
-
-data SentEdit is json.Json { title: Text?, period: Text?, activities: List<SentActivity> }
-
 // Returns the id of "Cells", which has the activities of `cells`. Ann has shared it, and Bo has
 // borrowed it.
 pub fn School.lend_cells(self) -> Text { @lend_cells_with(cells()) }
 
 pub fn School.lend_cells_with(self, activities: [SentActivity]) -> Text {
-  id = created_id(@ann.post("/plans", edit_json(activities, "Cells", @single)))
+  id = created_id(@ann.post("/plans", plan_json("Cells", @single, activities)))
   expect @ann.put("/plans/{id}/share", "").status() == 204
   expect @bo.put("/borrowed/{id}", "").status() == 204
   id

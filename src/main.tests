@@ -4,8 +4,8 @@ import server/request_search
 import server/scenarios { TestClient, anonymous }
 import server/two_worlds
 import ./helpers {
-  School, add_department, created_id, hire, log_in, open_school, period_json, plan_json, retimed,
-  id_of, send_restore, send_update, set_department, with_server,
+  School, add_department, created_id, hire, id_of, lasting, log_in, open_school, period_json,
+  plan_json, retimed, send_restore, send_update, set_department, with_server,
 }
 
 // A customer, to these tests, is one department.
@@ -14,21 +14,25 @@ fn set_up_customer(name: Str) -> Customer {
   period = created_id(head.post("/periods", period_json("Period of {name}", 50)))
   department = add_department(head, "Department of {name}")
   (teacher, spare) = (hire(head, name, department), log_in(name))
-  plan = created_id(teacher.post("/plans", plan_json("Plan of {name}", period, [10, 40])))
-  expect teacher.patch("/plans/{plan}", plan_json("Plan of {name}", period, [50])).status() == 200
+  plan = created_id(teacher.post("/plans", plan_json("Plan of {name}", period, lasting([10, 40]))))
+  expect teacher.patch("/plans/{plan}", plan_json("Plan of {name}", period, lasting([50]))).status()
+    == 200
   expect send_restore(teacher, plan, 1).status() == 200
   expect teacher.put("/plans/{plan}/share", "").status() == 204
   colleague = hire(head, "{name}-colleague", department)
   expect colleague.put("/borrowed/{plan}", "").status() == 204
-  other = created_id(colleague.post("/plans", plan_json("Other of {name}", period, [50])))
+  other = created_id(colleague.post("/plans", plan_json("Other of {name}", period, lasting([50]))))
   expect colleague.put("/plans/{other}/share", "").status() == 204
   expect teacher.put("/borrowed/{other}", "").status() == 204
-  expect teacher.patch("/borrowed/{other}", plan_json("Fork of {name}", period, [50])).status()
+  expect teacher.patch("/borrowed/{other}", plan_json("Fork of {name}", period, lasting([50])))
+      .status()
     == 201
-  expect colleague.patch("/plans/{other}", plan_json("Other of {name}", period, [25, 25])).status()
+  expect colleague.patch("/plans/{other}", plan_json("Other of {name}", period, lasting([25, 25])))
+      .status()
     == 200
   expect send_update(teacher, other).status() == 200
-  expect colleague.patch("/plans/{other}", plan_json("Other of {name}", period, [50])).status()
+  expect colleague.patch("/plans/{other}", plan_json("Other of {name}", period, lasting([50])))
+      .status()
     == 200
   Customer {
     people: [teacher, colleague],
@@ -84,7 +88,7 @@ test "nobody else can tell that Ann has a private plan" with scenarios {
     _ = worlds.secretly(
       owner: school.ann,
       outsiders: [school.bo, school.cy, school.head, anonymous()],
-      () => school.ann.post("/plans", plan_json("Cells", school.single, [50])),
+      () => school.ann.post("/plans", plan_json("Cells", school.single, lasting([50]))),
     )
     worlds.also_get(searches_for("cells"))
     guess_passwords(school)
@@ -120,7 +124,9 @@ test "a borrower can't tell that Ann has revised a plan that she withdrew" with 
     _ = worlds.secretly(
       owner: school.ann,
       outsiders: [school.bo],
-      () => school.ann.patch("/plans/{plan}", plan_json("Exam answers", school.double, [100])),
+      () => school.ann.patch("/plans/{plan}", plan_json("Exam answers", school.double, lasting([
+        100,
+      ]))),
     )
     try_updates([school.bo], plan)
     _ = school.bo.patch("/borrowed/{plan}", retimed([50]))
@@ -139,7 +145,7 @@ test "Ann can't tell that Bo has borrowed her plan and made a private fork" with
       outsiders: [school.ann, school.cy, school.head],
       () => {
         expect school.bo.put("/borrowed/{plan}", "").status() == 204
-        school.bo.patch("/borrowed/{plan}", plan_json("Bo's cells", school.single, [50]))
+        school.bo.patch("/borrowed/{plan}", plan_json("Bo's cells", school.single, lasting([50])))
       },
     )
 
@@ -197,7 +203,7 @@ test "a borrower who has left the department can't tell what Ann does there" wit
     expect left.status() == 200
     _ = worlds.secretly(owner: school.ann, outsiders: [school.bo], () => {
       _ = school.share_plan(school.ann, "Enzymes")
-      school.ann.patch("/plans/{plan}", plan_json("Exam answers", school.double, [100]))
+      school.ann.patch("/plans/{plan}", plan_json("Exam answers", school.double, lasting([100])))
     })
 
     _ = school.bo.patch("/borrowed/{plan}", retimed([1]))
@@ -234,11 +240,12 @@ test "a borrower can't tell what's in the history of a plan that they can see" w
     _ = worlds.secretly_either(
       owner: ann,
       outsiders: [school.bo],
-      () => ann.patch("/plans/{plan}", plan_json("Exam answers", school.double, [100])),
+      () => ann.patch("/plans/{plan}", plan_json("Exam answers", school.double, lasting([100]))),
       () => ann.patch("/plans/{plan}", `{"title":"Cells"}`),
     )
 
-    expect ann.patch("/plans/{plan}", plan_json("Walls", school.single, [25, 25])).status() == 200
+    expect ann.patch("/plans/{plan}", plan_json("Walls", school.single, lasting([25, 25]))).status()
+      == 200
     worlds.also_get(["/plans/{plan}/revisions/2"])
     _ = send_restore(school.bo, plan, 2)
     try_updates([school.bo], plan)

@@ -1,25 +1,17 @@
 // What the server keeps so that it can answer a write that's sent again under its idempotency key.
-import json
 import server/scenarios { Call, stored_rows }
-import ./helpers { School, SentActivity, created_id, with_school }
+import ./helpers { School, SentActivity, activity, created_id, plan_json, with_school }
 
-fn plan_with_notes(school: School, size: Int) -> Text {
-  activities: List<SentActivity> = [
-    SentActivity { title: "Lab", minutes: 50, notes: "n".repeat(size) },
-  ]
-  json.object()
-    .put("title", "Cells")
-    .put("period", school.single)
-    .put("activities", activities)
-    .finish()
-}
+fn lab_with_notes(size: Int) -> List<SentActivity> { [activity("Lab", 50, "n".repeat(size))] }
 
 fn stored_size() -> Int { stored_rows().sum(row => row.key.size + row.value.size) }
 
 test "once its history is full, renaming a large plan doesn't store another copy each time"
     with scenarios {
   with_school(school => {
-    id = created_id(school.ann.post("/plans", plan_with_notes(school, 60_000)))
+    id = created_id(
+      school.ann.post("/plans", plan_json("Cells", school.single, lab_with_notes(60_000)))
+    )
     for _ in 0..20 {
       expect school.ann.patch("/plans/{id}", `{"title":"Cell"}`).status() == 200
     }
@@ -67,7 +59,11 @@ fn prepare(school: School, save: Save, plan: Str) -> Call {
 test "a key keeps at most 16 KiB of reply, and its write is never done twice" (notes: Kilobytes)
     with scenarios {
   with_school(school => {
-    request = prepare(school, each(Save.all), plan_with_notes(school, notes * 1_000))
+    request = prepare(
+      school,
+      each(Save.all),
+      plan_json("Cells", school.single, lab_with_notes(notes * 1_000)),
+    )
     first = request.send()
     expect first.status() is 200 | 201
 

@@ -2,8 +2,8 @@ import json
 import time
 import server/scenarios { TestClient, checkpoint, move_clock, power_loss, start, stored_rows }
 import ./helpers {
-  activity, cells, created_id, down_from, edit_json, id_of, send_restore, period_json, plan_json,
-  retimed, revisions_of, with_school,
+  activity, cells, created_id, down_from, id_of, lasting, period_json, plan_json, retimed,
+  revisions_of, send_restore, with_school,
 }
 
 fn edit_times(teacher: TestClient, id: Str, count: Int) {
@@ -15,10 +15,10 @@ fn edit_times(teacher: TestClient, id: Str, count: Int) {
 test "each revision reads as it was saved, and says when that was" with scenarios {
   with_school(school => {
     (ann, began) = (school.ann, checkpoint().at)
-    first = ann.post("/plans", plan_json("Cells", school.single, [10, 40]))
+    first = ann.post("/plans", plan_json("Cells", school.single, lasting([10, 40])))
     path = "/plans/{first.text_at("id")}"
     move_clock(1h)
-    second = ann.patch(path, plan_json("Cells 2", school.double, [100]))
+    second = ann.patch(path, plan_json("Cells 2", school.double, lasting([100])))
     move_clock(1h)
     third = ann.patch(path, retimed([50, 50]))
     power_loss()
@@ -152,7 +152,7 @@ test "restoring is an edit that sends an earlier revision" with scenarios {
   with_school(school => {
     (ann, bo, id) = (school.ann, school.bo, school.lend_cells())
     expect ann.patch("/plans/{id}", `{"title":"Cells 2"}`).status() == 200
-    expect ann.patch("/plans/{id}", edit_json([activity("Lab", 50)])).status() == 200
+    expect ann.patch("/plans/{id}", plan_json(activities: [activity("Lab", 50)])).status() == 200
     expect revisions_of(ann, id) == [3, 2, 1]
 
     restored = send_restore(ann, id, 1)
@@ -178,7 +178,8 @@ test "the oldest revision can be restored, with its period, by the edit that dro
     with scenarios {
   with_school(school => {
     (ann, id) = (school.ann, school.lend_cells())
-    expect ann.patch("/plans/{id}", plan_json("Long", school.double, [100])).status() == 200
+    expect ann.patch("/plans/{id}", plan_json("Long", school.double, lasting([100]))).status()
+      == 200
     edit_times(ann, id, 19)
     expect send_restore(ann, id, 1).text_at("period") == school.single
     expect send_restore(ann, id, 1).status() == 404
@@ -215,7 +216,7 @@ test "a revision whose period was removed can't be restored, even if one like it
     period = created_id(head.post("/periods", period_json("Single", 50)))
     expect ann.get("/plans/{id}").json_at("fits_period") == "false"
 
-    moved = ann.patch("/plans/{id}", json.object().put("period", period).finish())
+    moved = ann.patch("/plans/{id}", plan_json(period: period))
     expect moved.status() == 200 and moved.int_at("revision") == 2
     expect moved.json_at("fits_period") == "true"
     refusal = send_restore(ann, id, 1)

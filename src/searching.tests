@@ -1,6 +1,6 @@
 import json { Json }
 import server/scenarios { Reply, TestClient }
-import ./helpers { School, activity, created_id, edit_json, id_of, set_department, with_school }
+import ./helpers { School, activity, created_id, id_of, plan_json, set_department, with_school }
 
 test "case is ignored as it is in periods' names" {
   expect Search("STRASSE").matches("Die Straße") and Search("ß").matches("STRASSE")
@@ -66,7 +66,7 @@ const all_five: List<Text> = ["Cells", "Forces", "Plant cell walls", "Énergie",
 const no_matches = `{"items":[],"next":null}`
 
 fn share_quiz(school: School, title: Str) -> Text {
-  draft = edit_json([activity("Quiz", 50, "In pairs")], title, school.single)
+  draft = plan_json(title, school.single, [activity("Quiz", 50, "In pairs")])
   id = created_id(school.ann.post("/plans", draft))
   expect school.ann.put("/plans/{id}/share", "").status() == 204
   id
@@ -95,7 +95,7 @@ fn titles(page: Reply) -> List<Text> {
 }
 
 fn retitle(teacher: TestClient, path: Str, title: Str) {
-  expect teacher.patch(path, json.encode(Titled { title })).status() is 200 | 201
+  expect teacher.patch(path, plan_json(title)).status() is 200 | 201
 }
 
 test "a search finds a piece of a title, in any case" with scenarios {

@@ -2,15 +2,15 @@
 import json
 import random
 import server/scenarios { Reply, stored_rows }
-import ./helpers { School, activity, cells, edit_json, period_json, with_school }
+import ./helpers { School, activity, cells, period_json, plan_json, with_school }
 
 // Sends the text in each place that takes a title or a name, and returns the field and the reply.
 // Ann has lent the plan `id` to Bo.
 fn send_everywhere(school: School, id: Str, text: Str) -> List<(Text, Reply)> {
   var replies = List<(Text, Reply)>()
   for (field, body) in [
-    ("title", edit_json(cells(), text, school.single)),
-    ("activities[0].title", edit_json([activity(text, 50)], "Cells", school.single)),
+    ("title", plan_json(text, school.single, cells())),
+    ("activities[0].title", plan_json("Cells", school.single, [activity(text, 50)])),
   ] {
     replies.push((field, school.ann.post("/plans", body)))
     replies.push((field, school.ann.patch("/plans/{id}", body)))
@@ -50,7 +50,7 @@ test "text that's invisible or has a control character is refused, but not as no
     id = school.lend_cells()
     for text in [" ", "\u{200b}", "\u{feff} \u{2060}", "a\u{0}b"] {
       expect_refused(school, id, text)
-      noted = school.ann.patch("/plans/{id}", edit_json(cells(text)))
+      noted = school.ann.patch("/plans/{id}", plan_json(activities: cells(text)))
       expect noted.text_at("activities.1.notes") == text
     }
 

@@ -1,5 +1,5 @@
 import server/scenarios { Reply }
-import ../helpers { hire, period_json, plan_json, retimed, with_school }
+import ../helpers { hire, lasting, period_json, plan_json, retimed, with_school }
 
 fn fork_path(reply: Reply) -> Text {
   expect reply.status() == 201 and reply.text_at("status") == "forked"
@@ -30,7 +30,7 @@ test "later edits go to the same copy, by either path" with scenarios {
     path = fork_path(bo.patch("/borrowed/{id}", `{"title":"Mine"}`))
     expect bo.put("/borrowed/{id}", "").status() == 204  // Borrowing it again changes nothing.
     expect bo.patch("/borrowed/{id}", retimed([50])).status() == 200
-    fork = bo.patch(path, plan_json("Longer", school.double, [100]))
+    fork = bo.patch(path, plan_json("Longer", school.double, lasting([100])))
     expect fork.int_at("revision") == 3 and fork.text_at("credit.plan") == id
     expect bo.get("/borrowed/{id}").json_at("plan") == fork.body
     expect bo.get("/plans").int_at("items.size") == 1

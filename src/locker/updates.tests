@@ -1,8 +1,8 @@
 import json
 import server/scenarios { Reply, kill, start, stored_rows }
 import ../helpers {
-  School, SentActivity, activity, down_from, period_json, revisions_of, send_restore, send_update,
-  cells, edit_json, id_of, set_department, with_school,
+  School, SentActivity, activity, cells, down_from, id_of, period_json, plan_json, revisions_of,
+  send_restore, send_update, set_department, with_school,
 }
 
 // Returns the id of Ann's "Cells", once Bo has forked it with that edit.
@@ -27,11 +27,11 @@ fn School.newer(self, id: Str) -> Text {
 test "a fork says when its original has a later revision" with scenarios {
   with_school(school => {
     id = school.lend_cells()
-    school.revise(id, edit_json(cells("Aprons")))
+    school.revise(id, plan_json(activities: cells("Aprons")))
     expect school.newer(id) == "null"
     expect school.bo.patch("/borrowed/{id}", `{"title":"Mine"}`).json_at("newer") == "null"
 
-    school.revise(id, edit_json(cells("Goggles")))
+    school.revise(id, plan_json(activities: cells("Goggles")))
     expect school.newer(id) == "3"
     edited = school.bo.patch("/borrowed/{id}", `{"title":"Still mine"}`)
     expect edited.int_at("newer") == 3
@@ -45,7 +45,7 @@ test "a fork says nothing of an original that's out of the borrower's reach" wit
   with_school(school => {
     id = school.fork_cells()
     before = school.bo.get("/borrowed/{id}").body
-    school.revise(id, edit_json(cells("Goggles")))
+    school.revise(id, plan_json(activities: cells("Goggles")))
     _ = match each(0..4) {
       0 => school.ann.delete("/plans/{id}/share")
       1 => school.ann.delete("/plans/{id}")
@@ -98,10 +98,10 @@ test "a first edit forks the original as it is then, and not as it was last read
   with_school(school => {
     (bo, id) = (school.bo, school.lend_cells())
     expect bo.get("/borrowed/{id}").int_at("plan.revision") == 1
-    school.revise(id, edit_json(cells("Goggles")))
+    school.revise(id, plan_json(activities: cells("Goggles")))
 
     bos = [activity("Quiz", 5), activity("Lab", 35), activity("Recap", 10)]
-    forked = bo.patch("/borrowed/{id}", edit_json(bos))
+    forked = bo.patch("/borrowed/{id}", plan_json(activities: bos))
     expect forked.status() == 201 and forked.json_at("plan.activities") == json.encode(bos)
     expect forked.int_at("plan.credit.revision") == 2 and forked.json_at("newer") == "null"
     _ = school.refused_update(id, 409, "up_to_date")
@@ -127,13 +127,13 @@ test "a fork that was given back isn't updated, even if the plan is borrowed aga
 test "an update has to fit its period as it is now" with scenarios {
   with_school(school => {
     id = school.fork_cells()
-    school.revise(id, edit_json(cells("Goggles")))
+    school.revise(id, plan_json(activities: cells("Goggles")))
     expect school.head.put("/periods/{school.single}", period_json("Single", 45)).status() == 200
     expect school.refused_update(id, 422, "runs_over").int_at("minutes_over") == 5
     expect school.bo.get("/borrowed/{id}").int_at("plan.revision") == 1 and school.newer(id) == "2"
 
     shorter = [activity("Quiz", 10), activity("Lab", 25), activity("Recap", 10)]
-    school.revise(id, edit_json(shorter))
+    school.revise(id, plan_json(activities: shorter))
     expect_updated(send_update(school.bo, id), "Mine", shorter)
   })
 }
@@ -142,8 +142,8 @@ test "an update is one edit of the fork, and restoring doesn't move the base bac
   with_school(school => {
     (ann, bo) = (school.ann, school.bo)
     longer = [activity("Quiz", 20), activity("Lab", 60), activity("Recap", 20)]
-    id = school.fork_cells(edit_json(longer, period: school.double))
-    school.revise(id, edit_json(cells("Goggles")))
+    id = school.fork_cells(plan_json(period: school.double, activities: longer))
+    school.revise(id, plan_json(activities: cells("Goggles")))
     original = ann.get("/plans/{id}").body
     expect school.newer(id) == "2"
 
@@ -162,9 +162,12 @@ test "an update is one edit of the fork, and restoring doesn't move the base bac
 
 test "a preference settles the clashes, and nothing else" with scenarios {
   with_school(school => {
-    id = school.fork_cells(edit_json([activity("Lab", 35, "Pairs"), activity("Quiz", 15)]))
+    id = school.fork_cells(plan_json(activities: [
+      activity("Lab", 35, "Pairs"),
+      activity("Quiz", 15),
+    ]))
     anns = [activity("Quiz", 5, "Oral"), activity("Lab", 35, "Goggles"), activity("Recap", 10)]
-    school.revise(id, edit_json(anns, "Cell walls"))
+    school.revise(id, plan_json("Cell walls", activities: anns))
     expect school.refused_update(id, 409, "both_changed").json_at("parts")
       == `["outline","activities[0].notes"]`
     if each(true, false) {
@@ -179,8 +182,8 @@ test "a preference settles the clashes, and nothing else" with scenarios {
 test "an activity that the borrower kept doesn't clash again" with scenarios {
   with_school(school => {
     (quiz, recap) = (activity("Quiz", 10), activity("Recap", 10, "Exit slip"))
-    id = school.fork_cells(edit_json([quiz, activity("Lab", 30), recap]))
-    school.revise(id, edit_json([quiz, activity("Lab", 40, "Goggles")]))
+    id = school.fork_cells(plan_json(activities: [quiz, activity("Lab", 30), recap]))
+    school.revise(id, plan_json(activities: [quiz, activity("Lab", 40, "Goggles")]))
     expect school.refused_update(id, 409, "both_changed").json_at("parts") == `["outline"]`
 
     merged = [quiz, activity("Lab", 30, "Goggles"), recap]
@@ -193,8 +196,8 @@ test "an activity that the borrower kept doesn't clash again" with scenarios {
 // Returns the id of a plan that had the activities `base`, until Bo and Ann each changed them.
 fn School.diverge(self, base: [SentActivity], bos: [SentActivity], anns: [SentActivity]) -> Text {
   id = @lend_cells_with(base)
-  expect @bo.patch("/borrowed/{id}", edit_json(bos)).status() == 201
-  @revise(id, edit_json(anns))
+  expect @bo.patch("/borrowed/{id}", plan_json(activities: bos)).status() == 201
+  @revise(id, plan_json(activities: anns))
   id
 }
 
@@ -281,7 +284,7 @@ test "a base outlasts the owner's history, and a restart" with scenarios {
   set_time_limit(5m)
   with_school(school => {
     (ann, id) = (school.ann, school.fork_cells())
-    for i in 1..=25 { school.revise(id, edit_json(cells("v{i}"))) }
+    for i in 1..=25 { school.revise(id, plan_json(activities: cells("v{i}"))) }
     expect revisions_of(ann, id) == down_from(26, 6)
     expect ann.get("/plans/{id}/revisions/5").status() == 404
 
@@ -304,13 +307,17 @@ test "a base outlasts the owner's history, and a restart" with scenarios {
 test "an update's activities may have 64 KiB of titles and notes" with scenarios {
   with_school(school => {
     quiz = activity("Quiz", 10, "é".repeat(16_384))
-    id = school.fork_cells(edit_json([quiz, activity("Lab", 30), activity("Recap", 10)]))
+    id = school.fork_cells(plan_json(activities: [
+      quiz,
+      activity("Lab", 30),
+      activity("Recap", 10),
+    ]))
     room = 32_768 - "QuizLabRecap".size
-    school.revise(id, edit_json(cells("n".repeat(room + 1))))
+    school.revise(id, plan_json(activities: cells("n".repeat(room + 1))))
     _ = school.refused_update(id, 413, "too_large")
 
     anns = cells("n".repeat(room))
-    school.revise(id, edit_json(anns))
+    school.revise(id, plan_json(activities: anns))
     updated = send_update(school.bo, id)
     expect_updated(updated, "Cells", [quiz, anns[1], anns[2]])
     expect send_restore(school.bo, updated.text_at("plan.id"), 2).status() == 200
@@ -321,8 +328,8 @@ test "an update is refused for a clash, then for its size, and only then for its
     with scenarios {
   with_school(school => {
     bos = [activity("Quiz", 10, "m".repeat(40_000)), activity("Lab", 30), activity("Recap", 10)]
-    id = school.fork_cells(edit_json(bos, "Mine"))
-    school.revise(id, edit_json(cells("t".repeat(40_000)), "Hers"))
+    id = school.fork_cells(plan_json("Mine", activities: bos))
+    school.revise(id, plan_json("Hers", activities: cells("t".repeat(40_000))))
     expect school.head.put("/periods/{school.single}", period_json("Single", 45)).status() == 200
 
     expect school.refused_update(id, 409, "both_changed").json_at("parts") == `["title"]`
