@@ -1,5 +1,5 @@
 import server/scenarios
-import ./helpers { id_of, set_department, with_school }
+import ./helpers { Loss, with_school }
 
 test "a borrower follows the owner's revisions until they give the plan back" with scenarios {
   with_school(school => {
@@ -31,13 +31,7 @@ test "only a colleague's shared plan can be borrowed" with scenarios {
 test "a borrower sees nothing of a plan once it's out of their reach" with scenarios {
   with_school(school => {
     id = school.lend_plan("Cells")
-    _ = match each(0..4) {
-      0 => school.ann.delete("/plans/{id}/share")
-      1 => school.ann.delete("/plans/{id}")
-      2 => set_department(school.head, id_of(school.ann), school.history)
-      else => set_department(school.head, id_of(school.bo), school.history)
-    }
-
+    school.put_out_of_reach(id, each(Loss.all))
     withdrawn = "\{\"id\":\"{id}\",\"status\":\"withdrawn\",\"plan\":null,\"newer\":null}"
     expect school.bo.get("/borrowed/{id}").body == withdrawn
     expect school.bo.get("/borrowed").json_at("items.0") == withdrawn

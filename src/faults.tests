@@ -3,8 +3,8 @@
 import tasks
 import server/scenarios { power_loss, start }
 import ./helpers {
-  School, id_of, lasting, period_json, plan_json, retimed, revisions_of, send_restore, send_update,
-  set_department, with_school,
+  id_of, lasting, period_json, plan_json, retimed, revisions_of, send_restore, send_update,
+  set_department, two_tasks, with_school,
 }
 
 test "first edits that race make one copy between them" with scenarios {
@@ -182,17 +182,10 @@ test "edits and a restore that race each keep the revision that they made" with 
   })
 }
 
-// Bo forks Ann's plan as "Mine", and she then makes it one activity. Returns its id and the fork's.
-fn fall_behind(school: School) -> (Text, Text) {
-  id = school.lend_plan("Cells")
-  fork = school.bo.patch("/borrowed/{id}", `{"title":"Mine"}`).text_at("plan.id")
-  expect school.ann.patch("/plans/{id}", retimed([50])).status() == 200
-  (id, fork)
-}
-
 test "of updates that race, one is saved, and it loses no edit that races them" with scenarios {
   with_school(school => {
-    (bo, (id, fork)) = (school.bo, fall_behind(school))
+    (bo, (id, fork)) = (school.bo, school.fork_cells(base: two_tasks))
+    school.revise(id, retimed([50]))
     statuses = simulate(only: [], () => tasks.map_index(3, i => {
       reply = if i == 0 {
         bo.patch("/plans/{fork}", `{"title":"Ours"}`)
@@ -213,7 +206,8 @@ test "of updates that race, one is saved, and it loses no edit that races them" 
 test "an update that races the owner's edit takes as its base the revision that it merged"
     with scenarios {
   with_school(school => {
-    (id, _) = fall_behind(school)
+    (id, _) = school.fork_cells(base: two_tasks)
+    school.revise(id, retimed([50]))
     (_, updated) = simulate(
       only: [],
       () => tasks.all(
@@ -230,7 +224,8 @@ test "an update that races the owner's edit takes as its base the revision that 
 
 test "an update that races a withdrawal never copies what was written afterward" with scenarios {
   with_school(school => {
-    (ann, (id, fork)) = (school.ann, fall_behind(school))
+    (ann, (id, fork)) = (school.ann, school.fork_cells(base: two_tasks))
+    school.revise(id, retimed([50]))
     (_, reply) = simulate(
       only: [],
       () => tasks.all(
@@ -250,7 +245,8 @@ test "an update that races a withdrawal never copies what was written afterward"
 test "whatever fails, an update saves the fork, its history and its base together" with scenarios {
   set_time_limit(120s)
   with_school(school => {
-    (bo, (id, fork)) = (school.bo, fall_behind(school))
+    (bo, (id, fork)) = (school.bo, school.fork_cells(base: two_tasks))
+    school.revise(id, retimed([50]))
     keyed = bo.with_header("idempotency-key", "update")
     reply = simulate(() => send_update(keyed, id))
     power_loss()

@@ -58,6 +58,8 @@ pub fn lasting(lengths: [Int]) -> List<SentActivity> {
   lengths.map(minutes => activity("Task", minutes, "In pairs"))
 }
 
+pub const two_tasks = lasting([10, 40])
+
 // Quiz 10, Lab 30 and Recap 10, with these notes for the lab.
 pub fn cells(lab_notes: Str = "") -> List<SentActivity> {
   [activity("Quiz", 10), activity("Lab", 30, lab_notes), activity("Recap", 10)]
@@ -106,21 +108,63 @@ pub fn open_school() -> School {
 pub fn with_school(scene: fn(School)) { with_server(() => scene(open_school())) }
 
 // Saves a private plan for a single period, and returns its id.
-pub fn School.write_plan(self, teacher: TestClient, title: Str) -> Text {
-  created_id(teacher.post("/plans", plan_json(title, @single, lasting([10, 40]))))
+pub fn School.write_plan(
+  self,
+  teacher: TestClient,
+  title: Str,
+  activities: [SentActivity] = two_tasks,
+) -> Text {
+  created_id(teacher.post("/plans", plan_json(title, @single, activities)))
 }
 
-pub fn School.share_plan(self, teacher: TestClient, title: Str) -> Text {
-  id = @write_plan(teacher, title)
+pub fn School.share_plan(
+  self,
+  teacher: TestClient,
+  title: Str,
+  activities: [SentActivity] = two_tasks,
+) -> Text {
+  id = @write_plan(teacher, title, activities)
   expect teacher.put("/plans/{id}/share", "").status() == 204
   id
 }
 
 // Returns the id of a plan that Ann has shared and Bo has borrowed.
-pub fn School.lend_plan(self, title: Str) -> Text {
-  id = @share_plan(@ann, title)
+pub fn School.lend_plan(self, title: Str, activities: [SentActivity] = two_tasks) -> Text {
+  id = @share_plan(@ann, title, activities)
   expect @bo.put("/borrowed/{id}", "").status() == 204
   id
+}
+
+// Ann lends "Cells" with the activities `base`, and Bo forks it with those edits. Returns its id
+// and the fork's.
+pub fn School.fork_cells(
+  self,
+  edits: Str = `{"title":"Mine"}`,
+  base: [SentActivity] = cells(),
+) -> (Text, Text) {
+  id = @lend_plan("Cells", base)
+  forked = @bo.patch("/borrowed/{id}", edits)
+  expect forked.status() == 201
+  (id, forked.text_at("plan.id"))
+}
+
+// Ann edits her plan.
+pub fn School.revise(self, id: Str, edits: Str) {
+  expect @ann.patch("/plans/{id}", edits).status() == 200
+}
+
+// The ways in which Bo can lose sight of a plan that Ann has lent him.
+pub type Loss = withdrawn | deleted | owner_moved | borrower_moved
+
+pub fn School.put_out_of_reach(self, id: Str, loss: Loss) {
+  reply = match loss {
+    :withdrawn => @ann.delete("/plans/{id}/share")
+    :deleted => @ann.delete("/plans/{id}")
+    :owner_moved => set_department(@head, id_of(@ann), @history)
+    :borrower_moved => set_department(@head, id_of(@bo), @history)
+  }
+
+  expect reply.status() is 200 | 204
 }
 
 // The revisions that a plan's history lists, read in pages of `limit`.
@@ -136,17 +180,6 @@ pub fn revisions_of(teacher: TestClient, id: Str, limit: Int = 50) -> List<Int> 
 }
 
 pub fn down_from(high: Int, low: Int) -> List<Int> { List.filled_by(high - low + 1, i => high - i) }
-
-// Returns the id of "Cells", which has the activities of `cells`. Ann has shared it, and Bo has
-// borrowed it.
-pub fn School.lend_cells(self) -> Text { @lend_cells_with(cells()) }
-
-pub fn School.lend_cells_with(self, activities: [SentActivity]) -> Text {
-  id = created_id(@ann.post("/plans", plan_json("Cells", @single, activities)))
-  expect @ann.put("/plans/{id}/share", "").status() == 204
-  expect @bo.put("/borrowed/{id}", "").status() == 204
-  id
-}
 
 pub fn send_restore(teacher: TestClient, id: Str, revision: Int) -> Reply {
   teacher.post("/plans/{id}/restore", json.object().put("revision", revision).finish())

@@ -97,15 +97,10 @@ test "among equally many activities with a title, notes go by place alone" {
   expect merged("A: Quiz 5, Quiz 45 x", "A: Quiz 50 x", "A: Quiz 50") == "A: Quiz 50 x"
 }
 
-test "an activity that both sides added clashes if its notes differ" {
-  theirs = each("A: Lab 40, Game 10 t", "A: Lab 40, Game 10")
-  expect merged("A: Lab 50", "A: Lab 40, Game 10 m", theirs) == "clash: activities[1].notes"
-}
-
-test "an activity that both sides added clashes if only one gave it notes" {
-  (noted, bare) = ("A: Lab 40, Game 10 n", "A: Lab 40, Game 10")
-  expect merged("A: Lab 50", noted, bare) == "clash: activities[1].notes"
-  expect merged("A: Lab 50", bare, noted) == "clash: activities[1].notes"
+test "an activity that both sides added clashes if its notes differ, even if one has none" {
+  (noted, other) = ("A: Lab 40, Game 10 m", each("A: Lab 40, Game 10 t", "A: Lab 40, Game 10"))
+  expect merged("A: Lab 50", noted, other) == "clash: activities[1].notes"
+  expect merged("A: Lab 50", other, noted) == "clash: activities[1].notes"
 }
 
 test "with no base, every part that differs clashes" {

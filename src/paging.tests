@@ -1,5 +1,5 @@
 import server/scenarios { TestClient }
-import ./helpers { hire, with_school }
+import ./helpers { cells, hire, with_school }
 
 // Reads a list one item at a time. Returns its ids, sorted, and the cursors that led to them.
 fn walk(teacher: TestClient, path: Str) -> (List<Text>, List<Text>) {
@@ -37,7 +37,7 @@ test "a list's pages have each plan once, and its cursors show another departmen
 
 test "every list takes a limit of 1 to 200" with scenarios {
   with_school(school => {
-    history = "/plans/{school.lend_cells()}/revisions"
+    history = "/plans/{school.lend_plan("Cells", cells())}/revisions"
     paths: List<Text> = ["/plans", "/shared", "/borrowed", "/periods", "/departments", history]
     for path in paths {
       expect school.ann.get("{path}?limit=200").status() == 200

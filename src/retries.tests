@@ -1,6 +1,6 @@
 // What the server keeps so that it can answer a write that's sent again under its idempotency key.
 import server/scenarios { Call, stored_rows }
-import ./helpers { School, SentActivity, activity, created_id, plan_json, with_school }
+import ./helpers { School, SentActivity, activity, plan_json, with_school }
 
 fn lab_with_notes(size: Int) -> List<SentActivity> { [activity("Lab", 50, "n".repeat(size))] }
 
@@ -9,9 +9,7 @@ fn stored_size() -> Int { stored_rows().sum(row => row.key.size + row.value.size
 test "once its history is full, renaming a large plan doesn't store another copy each time"
     with scenarios {
   with_school(school => {
-    id = created_id(
-      school.ann.post("/plans", plan_json("Cells", school.single, lab_with_notes(60_000)))
-    )
+    id = school.write_plan(school.ann, "Cells", lab_with_notes(60_000))
     for _ in 0..20 {
       expect school.ann.patch("/plans/{id}", `{"title":"Cell"}`).status() == 200
     }
@@ -31,39 +29,32 @@ type Save = create | revise | fork | revise_fork | restore | update
 type Kilobytes = Int where 0 <= it <= 65
 
 // Saves whatever has to come first, and returns the request, which has a key.
-fn prepare(school: School, save: Save, plan: Str) -> Call {
+fn prepare(school: School, save: Save, activities: [SentActivity]) -> Call {
   ann = school.ann.with_header("idempotency-key", "once")
-  if save is :create { return ann.new_request("POST", "/plans", plan) }
-
-  (id, rename) = (created_id(school.ann.post("/plans", plan)), `{"title":"Cell"}`)
-  if save is :revise { return ann.new_request("PATCH", "/plans/{id}", rename) }
-
-  if save is :restore {
-    return ann.new_request("POST", "/plans/{id}/restore", `{"revision":1}`)
-  }
-
-  expect school.ann.put("/plans/{id}/share", "").status() == 204
-  expect school.bo.put("/borrowed/{id}", "").status() == 204
-  if save is :revise_fork | :update {
-    expect school.bo.patch("/borrowed/{id}", rename).status() == 201
-  }
-
   bo = school.bo.with_header("idempotency-key", "once")
-  if save is not :update { return bo.new_request("PATCH", "/borrowed/{id}", rename) }
-
-  expect school.ann.patch("/plans/{id}", rename).status() == 200
-  bo.new_request("POST", "/borrowed/{id}/update", `{}`)
+  rename = `{"title":"Cell"}`
+  match save {
+    :create => ann.new_request("POST", "/plans", plan_json("Cells", school.single, activities))
+    :revise | :restore => {
+      path = "/plans/{school.write_plan(school.ann, "Cells", activities)}"
+      if save is :revise { return ann.new_request("PATCH", path, rename) }
+      ann.new_request("POST", "{path}/restore", `{"revision":1}`)
+    }
+    :fork => bo.new_request("PATCH", "/borrowed/{school.lend_plan("Cells", activities)}", rename)
+    :revise_fork | :update => {
+      (id, _) = school.fork_cells(rename, base: activities)
+      if save is :revise_fork { return bo.new_request("PATCH", "/borrowed/{id}", rename) }
+      school.revise(id, rename)
+      bo.new_request("POST", "/borrowed/{id}/update", `{}`)
+    }
+  }
 }
 
 // test/run.stet checks how many keys a teacher may have, so the two bound what they can store.
 test "a key keeps at most 16 KiB of reply, and its write is never done twice" (notes: Kilobytes)
     with scenarios {
   with_school(school => {
-    request = prepare(
-      school,
-      each(Save.all),
-      plan_json("Cells", school.single, lab_with_notes(notes * 1_000)),
-    )
+    request = prepare(school, each(Save.all), lab_with_notes(notes * 1_000))
     first = request.send()
     expect first.status() is 200 | 201
 

@@ -150,7 +150,7 @@ test "a teacher keeps 2,000 earlier revisions, and loses the one replaced longes
 
 test "restoring is an edit that sends an earlier revision" with scenarios {
   with_school(school => {
-    (ann, bo, id) = (school.ann, school.bo, school.lend_cells())
+    (ann, bo, id) = (school.ann, school.bo, school.lend_plan("Cells", cells()))
     expect ann.patch("/plans/{id}", `{"title":"Cells 2"}`).status() == 200
     expect ann.patch("/plans/{id}", plan_json(activities: [activity("Lab", 50)])).status() == 200
     expect revisions_of(ann, id) == [3, 2, 1]
@@ -177,7 +177,7 @@ test "restoring is an edit that sends an earlier revision" with scenarios {
 test "the oldest revision can be restored, with its period, by the edit that drops it"
     with scenarios {
   with_school(school => {
-    (ann, id) = (school.ann, school.lend_cells())
+    (ann, id) = (school.ann, school.lend_plan("Cells", cells()))
     expect ann.patch("/plans/{id}", plan_json("Long", school.double, lasting([100]))).status()
       == 200
     edit_times(ann, id, 19)
@@ -188,7 +188,7 @@ test "the oldest revision can be restored, with its period, by the edit that dro
 
 test "a restore is refused as an edit would be, and then changes nothing" with scenarios {
   with_school(school => {
-    (ann, head, id) = (school.ann, school.head, school.lend_cells())
+    (ann, head, id) = (school.ann, school.head, school.lend_plan("Cells", cells()))
     expect head.put("/periods/{school.single}", period_json("Single", 45)).status() == 200
     expect ann.patch("/plans/{id}", retimed([10, 25, 10])).status() == 200
     before = (stored_rows("plans"), stored_rows("history"))
@@ -211,7 +211,7 @@ test "a restore is refused as an edit would be, and then changes nothing" with s
 test "a revision whose period was removed can't be restored, even if one like it is added"
     with scenarios {
   with_school(school => {
-    (ann, head, id) = (school.ann, school.head, school.lend_cells())
+    (ann, head, id) = (school.ann, school.head, school.lend_plan("Cells", cells()))
     expect head.delete("/periods/{school.single}").status() == 204
     period = created_id(head.post("/periods", period_json("Single", 50)))
     expect ann.get("/plans/{id}").json_at("fits_period") == "false"

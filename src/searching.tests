@@ -1,6 +1,8 @@
 import json { Json }
 import server/scenarios { Reply, TestClient }
-import ./helpers { School, activity, created_id, id_of, plan_json, set_department, with_school }
+import ./helpers {
+  Loss, School, SentActivity, activity, id_of, plan_json, set_department, with_school,
+}
 
 test "case is ignored as it is in periods' names" {
   expect Search("STRASSE").matches("Die Straße") and Search("ß").matches("STRASSE")
@@ -63,19 +65,13 @@ test "only the white space at either end is dropped" {
 test "a title finds itself" (title: Text) { expect Search(title).matches(title) }
 
 const all_five: List<Text> = ["Cells", "Forces", "Plant cell walls", "Énergie", "100% yield"]
+const quiz: List<SentActivity> = [activity("Quiz", 50, "In pairs")]
 const no_matches = `{"items":[],"next":null}`
-
-fn share_quiz(school: School, title: Str) -> Text {
-  draft = plan_json(title, school.single, [activity("Quiz", 50, "In pairs")])
-  id = created_id(school.ann.post("/plans", draft))
-  expect school.ann.put("/plans/{id}/share", "").status() == 204
-  id
-}
 
 // Ann has shared `all_five`, and Bo has borrowed the first three. The scene is given their ids.
 fn with_five_plans(scene: fn(School, [Text])) {
   with_school(school => {
-    ids = all_five.map(title => share_quiz(school, title))
+    ids = all_five.map(title => school.share_plan(school.ann, title, quiz))
     for id in ids[..3] { expect school.bo.put("/borrowed/{id}", "").status() == 204 }
     scene(school, ids)
   })
@@ -191,7 +187,7 @@ test "the other lists ignore a search" with scenarios {
 test "pages count matches, however far apart they are" with scenarios {
   set_time_limit(5m)
   with_five_plans((school, _) => {
-    for number in 1..=1_995 { _ = share_quiz(school, "Lesson {number}") }
+    for number in 1..=1_995 { _ = school.share_plan(school.ann, "Lesson {number}", quiz) }
 
     first = search(school.bo, "/shared", "lesson 199", 4)
     expect titles(first) == ["Lesson 199", "Lesson 1990", "Lesson 1991", "Lesson 1992"]
@@ -257,11 +253,7 @@ test "an original that the borrower may not see has no title to match" with scen
     (ann, bo, forces) = (school.ann, school.bo, ids[1])
     has_fork = each(false, true)
     if has_fork { retitle(bo, "/borrowed/{forces}", "Mine") }
-    _ = match each(0..3) {
-      0 => ann.delete("/plans/{forces}/share")
-      1 => set_department(school.head, id_of(ann), school.history)
-      else => set_department(school.head, id_of(bo), school.history)
-    }
+    school.put_out_of_reach(forces, each(Loss.withdrawn, Loss.owner_moved, Loss.borrower_moved))
 
     expect search(bo, "/borrowed", "forces").body == no_matches
     retitle(ann, "/plans/{forces}", "Exam answers")

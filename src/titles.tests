@@ -47,7 +47,7 @@ fn expect_saved(school: School, id: Str, text: Str) {
 test "text that's invisible or has a control character is refused, but not as notes"
     with scenarios {
   with_school(school => {
-    id = school.lend_cells()
+    id = school.lend_plan("Cells", cells())
     for text in [" ", "\u{200b}", "\u{feff} \u{2060}", "a\u{0}b"] {
       expect_refused(school, id, text)
       noted = school.ann.patch("/plans/{id}", plan_json(activities: cells(text)))
@@ -60,7 +60,7 @@ test "text that's invisible or has a control character is refused, but not as no
 
 test "a title with a joiner or a tab is saved as it's sent" with scenarios {
   with_school(school => {
-    id = school.lend_cells()
+    id = school.lend_plan("Cells", cells())
     for text in ["a\u{200c}b", "a\tb"] { expect_saved(school, id, text) }
   })
 }
@@ -76,7 +76,7 @@ test "a text is saved exactly when it has a visible character and no control one
     with scenarios {
   var rng = random.new(seed)
   with_school(school => {
-    id = school.lend_cells()
+    id = school.lend_plan("Cells", cells())
 
     // Each bit of `mix` says whether the text has that kind of character.
     for mix in 0..16 {

@@ -1,20 +1,8 @@
 import json
 import server/scenarios { Reply, kill, start, stored_rows }
 import ../helpers {
-  School, SentActivity, activity, cells, down_from, id_of, period_json, plan_json, revisions_of,
-  send_restore, send_update, set_department, with_school,
-}
-
-// Returns the id of Ann's "Cells", once Bo has forked it with that edit.
-fn School.fork_cells(self, edits: Str = `{"title":"Mine"}`) -> Text {
-  id = @lend_cells()
-  expect @bo.patch("/borrowed/{id}", edits).status() == 201
-  id
-}
-
-// Ann edits her plan.
-fn School.revise(self, id: Str, edits: Str) {
-  expect @ann.patch("/plans/{id}", edits).status() == 200
+  Loss, School, SentActivity, activity, cells, down_from, period_json, plan_json, revisions_of,
+  send_restore, send_update, with_school,
 }
 
 // Returns the `newer` of Bo's only loan, which has to be the same listed as shown.
@@ -26,7 +14,7 @@ fn School.newer(self, id: Str) -> Text {
 
 test "a fork says when its original has a later revision" with scenarios {
   with_school(school => {
-    id = school.lend_cells()
+    id = school.lend_plan("Cells", cells())
     school.revise(id, plan_json(activities: cells("Aprons")))
     expect school.newer(id) == "null"
     expect school.bo.patch("/borrowed/{id}", `{"title":"Mine"}`).json_at("newer") == "null"
@@ -43,16 +31,10 @@ test "a fork says when its original has a later revision" with scenarios {
 
 test "a fork says nothing of an original that's out of the borrower's reach" with scenarios {
   with_school(school => {
-    id = school.fork_cells()
+    (id, _) = school.fork_cells()
     before = school.bo.get("/borrowed/{id}").body
     school.revise(id, plan_json(activities: cells("Goggles")))
-    _ = match each(0..4) {
-      0 => school.ann.delete("/plans/{id}/share")
-      1 => school.ann.delete("/plans/{id}")
-      2 => set_department(school.head, id_of(school.ann), school.history)
-      else => set_department(school.head, id_of(school.bo), school.history)
-    }
-
+    school.put_out_of_reach(id, each(Loss.all))
     expect school.newer(id) == "null" and school.bo.get("/borrowed/{id}").body == before
   })
 }
@@ -75,7 +57,7 @@ fn School.refused_update(self, id: Str, status: Int, code: Str, prefer: Str? = n
 test "an update needs a loan, a fork, an original that's shared, and a later revision"
     with scenarios {
   with_school(school => {
-    id = school.lend_cells()
+    id = school.lend_plan("Cells", cells())
     for other in [school.ann, school.cy] { expect send_update(other, id).status() == 404 }
     expect school.ann.delete("/plans/{id}/share").status() == 204
     _ = school.refused_update(id, 409, "not_forked")
@@ -96,7 +78,7 @@ test "an update needs a loan, a fork, an original that's shared, and a later rev
 
 test "a first edit forks the original as it is then, and not as it was last read" with scenarios {
   with_school(school => {
-    (bo, id) = (school.bo, school.lend_cells())
+    (bo, id) = (school.bo, school.lend_plan("Cells", cells()))
     expect bo.get("/borrowed/{id}").int_at("plan.revision") == 1
     school.revise(id, plan_json(activities: cells("Goggles")))
 
@@ -110,8 +92,7 @@ test "a first edit forks the original as it is then, and not as it was last read
 
 test "a fork that was given back isn't updated, even if the plan is borrowed again" with scenarios {
   with_school(school => {
-    (bo, id) = (school.bo, school.fork_cells())
-    fork = bo.get("/borrowed/{id}").text_at("plan.id")
+    (bo, (id, fork)) = (school.bo, school.fork_cells())
     expect bo.delete("/borrowed/{id}").status() == 204
     expect bo.put("/borrowed/{id}", "").status() == 204
     school.revise(id, `{"title":"Hers"}`)
@@ -126,7 +107,7 @@ test "a fork that was given back isn't updated, even if the plan is borrowed aga
 
 test "an update has to fit its period as it is now" with scenarios {
   with_school(school => {
-    id = school.fork_cells()
+    (id, _) = school.fork_cells()
     school.revise(id, plan_json(activities: cells("Goggles")))
     expect school.head.put("/periods/{school.single}", period_json("Single", 45)).status() == 200
     expect school.refused_update(id, 422, "runs_over").int_at("minutes_over") == 5
@@ -142,7 +123,7 @@ test "an update is one edit of the fork, and restoring doesn't move the base bac
   with_school(school => {
     (ann, bo) = (school.ann, school.bo)
     longer = [activity("Quiz", 20), activity("Lab", 60), activity("Recap", 20)]
-    id = school.fork_cells(plan_json(period: school.double, activities: longer))
+    (id, _) = school.fork_cells(plan_json(period: school.double, activities: longer))
     school.revise(id, plan_json(activities: cells("Goggles")))
     original = ann.get("/plans/{id}").body
     expect school.newer(id) == "2"
@@ -162,10 +143,8 @@ test "an update is one edit of the fork, and restoring doesn't move the base bac
 
 test "a preference settles the clashes, and nothing else" with scenarios {
   with_school(school => {
-    id = school.fork_cells(plan_json(activities: [
-      activity("Lab", 35, "Pairs"),
-      activity("Quiz", 15),
-    ]))
+    (id, _) =
+      school.fork_cells(plan_json(activities: [activity("Lab", 35, "Pairs"), activity("Quiz", 15)]))
     anns = [activity("Quiz", 5, "Oral"), activity("Lab", 35, "Goggles"), activity("Recap", 10)]
     school.revise(id, plan_json("Cell walls", activities: anns))
     expect school.refused_update(id, 409, "both_changed").json_at("parts")
@@ -182,7 +161,7 @@ test "a preference settles the clashes, and nothing else" with scenarios {
 test "an activity that the borrower kept doesn't clash again" with scenarios {
   with_school(school => {
     (quiz, recap) = (activity("Quiz", 10), activity("Recap", 10, "Exit slip"))
-    id = school.fork_cells(plan_json(activities: [quiz, activity("Lab", 30), recap]))
+    (id, _) = school.fork_cells(plan_json(activities: [quiz, activity("Lab", 30), recap]))
     school.revise(id, plan_json(activities: [quiz, activity("Lab", 40, "Goggles")]))
     expect school.refused_update(id, 409, "both_changed").json_at("parts") == `["outline"]`
 
@@ -191,14 +170,6 @@ test "an activity that the borrower kept doesn't clash again" with scenarios {
     school.revise(id, `{"title":"Cell walls"}`)
     expect_updated(send_update(school.bo, id), "Cell walls", merged)
   })
-}
-
-// Returns the id of a plan that had the activities `base`, until Bo and Ann each changed them.
-fn School.diverge(self, base: [SentActivity], bos: [SentActivity], anns: [SentActivity]) -> Text {
-  id = @lend_cells_with(base)
-  expect @bo.patch("/borrowed/{id}", plan_json(activities: bos)).status() == 201
-  @revise(id, plan_json(activities: anns))
-  id
 }
 
 // Only the outline clashes, and each preference gives those activities.
@@ -215,7 +186,8 @@ fn School.expect_outline_clash(self, id: Str, if_mine: [SentActivity], if_theirs
 test "the owner's notes for an activity that the borrower renamed clash" with scenarios {
   with_school(school => {
     bos = [activity("Quiz", 10), activity("Practical", 30), activity("Recap", 10)]
-    id = school.diverge(cells(), bos, cells("Goggles"))
+    (id, _) = school.fork_cells(plan_json(activities: bos))
+    school.revise(id, plan_json(activities: cells("Goggles")))
     school.expect_outline_clash(id, bos, cells("Goggles"))
   })
 }
@@ -224,7 +196,8 @@ test "renaming one activity doesn't keep out the owner's notes for another" with
   with_school(school => {
     bos = [activity("Quiz", 10), activity("Practical", 30), activity("Recap", 10)]
     anns = [activity("Quiz", 10, "Oral"), activity("Lab", 30), activity("Recap", 10)]
-    id = school.diverge(cells(), bos, anns)
+    (id, _) = school.fork_cells(plan_json(activities: bos))
+    school.revise(id, plan_json(activities: anns))
     expect_updated(send_update(school.bo, id), "Cells", [anns[0], bos[1], bos[2]])
   })
 }
@@ -233,7 +206,11 @@ test "the borrower's notes for a quiz clash with the owner's adding another" wit
   with_school(school => {
     bos = [activity("Lab", 40), activity("Quiz", 10, "On the lab")]
     anns = [activity("Quiz", 10), activity("Lab", 30, "Goggles"), activity("Quiz", 10)]
-    id = school.diverge([activity("Lab", 40), activity("Quiz", 10)], bos, anns)
+    (id, _) = school.fork_cells(plan_json(activities: bos), base: [
+      activity("Lab", 40),
+      activity("Quiz", 10),
+    ])
+    school.revise(id, plan_json(activities: anns))
     school.expect_outline_clash(id, [activity("Lab", 40, "Goggles"), bos[1]], anns)
   })
 }
@@ -245,7 +222,8 @@ fn two_quizzes(closing_notes: Str) -> List<SentActivity> {
 test "the owner's notes for a quiz clash with the borrower's dropping another" with scenarios {
   with_school(school => {
     bos = [activity("Lab", 40), activity("Quiz", 10, "b")]
-    id = school.diverge(two_quizzes("b"), bos, two_quizzes("fixed"))
+    (id, _) = school.fork_cells(plan_json(activities: bos), base: two_quizzes("b"))
+    school.revise(id, plan_json(activities: two_quizzes("fixed")))
     school.expect_outline_clash(id, bos, two_quizzes("fixed"))
   })
 }
@@ -253,7 +231,8 @@ test "the owner's notes for a quiz clash with the borrower's dropping another" w
 test "quizzes that were only retimed still match by place" with scenarios {
   with_school(school => {
     bos = [activity("Quiz", 5, "a"), activity("Lab", 40), activity("Quiz", 5, "b")]
-    id = school.diverge(two_quizzes("b"), bos, two_quizzes("fixed"))
+    (id, _) = school.fork_cells(plan_json(activities: bos), base: two_quizzes("b"))
+    school.revise(id, plan_json(activities: two_quizzes("fixed")))
     merged = [bos[0], bos[1], activity("Quiz", 5, "fixed")]
     expect_updated(send_update(school.bo, id), "Cells", merged)
   })
@@ -261,7 +240,7 @@ test "quizzes that were only retimed still match by place" with scenarios {
 
 test "an update shows nothing that was written while the original was withdrawn" with scenarios {
   with_school(school => {
-    (ann, bo, id) = (school.ann, school.bo, school.fork_cells())
+    (ann, bo, (id, _)) = (school.ann, school.bo, school.fork_cells())
     expect ann.delete("/plans/{id}/share").status() == 204
     school.revise(id, `{"title":"Secret"}`)
     expect school.newer(id) == "null"
@@ -283,7 +262,7 @@ test "an update shows nothing that was written while the original was withdrawn"
 test "a base outlasts the owner's history, and a restart" with scenarios {
   set_time_limit(5m)
   with_school(school => {
-    (ann, id) = (school.ann, school.fork_cells())
+    (ann, (id, _)) = (school.ann, school.fork_cells())
     for i in 1..=25 { school.revise(id, plan_json(activities: cells("v{i}"))) }
     expect revisions_of(ann, id) == down_from(26, 6)
     expect ann.get("/plans/{id}/revisions/5").status() == 404
@@ -307,11 +286,8 @@ test "a base outlasts the owner's history, and a restart" with scenarios {
 test "an update's activities may have 64 KiB of titles and notes" with scenarios {
   with_school(school => {
     quiz = activity("Quiz", 10, "é".repeat(16_384))
-    id = school.fork_cells(plan_json(activities: [
-      quiz,
-      activity("Lab", 30),
-      activity("Recap", 10),
-    ]))
+    (id, _) =
+      school.fork_cells(plan_json(activities: [quiz, activity("Lab", 30), activity("Recap", 10)]))
     room = 32_768 - "QuizLabRecap".size
     school.revise(id, plan_json(activities: cells("n".repeat(room + 1))))
     _ = school.refused_update(id, 413, "too_large")
@@ -328,7 +304,7 @@ test "an update is refused for a clash, then for its size, and only then for its
     with scenarios {
   with_school(school => {
     bos = [activity("Quiz", 10, "m".repeat(40_000)), activity("Lab", 30), activity("Recap", 10)]
-    id = school.fork_cells(plan_json("Mine", activities: bos))
+    (id, _) = school.fork_cells(plan_json("Mine", activities: bos))
     school.revise(id, plan_json("Hers", activities: cells("t".repeat(40_000))))
     expect school.head.put("/periods/{school.single}", period_json("Single", 45)).status() == 200
 
