@@ -50,7 +50,8 @@ fn prepare(school: School, save: Save, activities: [SentActivity]) -> Call {
   }
 }
 
-// test/run.stet checks how many keys a teacher may have, so the two bound what they can store.
+// test/full_locker.stet checks how many keys a teacher may have, so the two bound what they can
+// store.
 test "a key keeps at most 16 KiB of reply, and its write is never done twice" (notes: Kilobytes)
     with scenarios {
   with_school(school => {

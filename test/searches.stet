@@ -1,12 +1,10 @@
 // Runs the longest searches through full lists of the longest titles, on the built server.
-import exec
-import json { Json }
+import json
 import web
-import ./harness { Activity, Draft, Row, call, client, hire, start }
-
-data Page is Json { items: List<Row>, next: Text? }
-
-const max_plans = 2_000
+import ./harness {
+  Activity, Draft, Row, School, call, lend, max_plans, open_school, pages, start, stop_cleanly,
+  write_plan,
+}
 
 // Each of these 199 letters takes four bytes, and has a lower case. A digit makes a whole title.
 const capitals = "𐐀".repeat(199)
@@ -18,13 +16,7 @@ fn plan_ending_in(digit: Int, period: Str) -> Text {
 }
 
 fn expect_pages(teacher: web.Client, list: Str, ending: Str, expected: [Int]) {
-  var sizes = List<Int>(), from: Text = ""
-  loop {
-    page = teacher.get_json<Page>("/{list}?q={small_letters}{ending}&limit=200&from={from}")
-    sizes.push(page.items.size)
-    from = page.next else break
-  }
-
+  sizes = pages<Row>(teacher, "/{list}", "{small_letters}{ending}").map(page => page.size)
   if sizes != expected {
     panic("the pages of /{list} for `{ending}` have {sizes} items")
   }
@@ -38,17 +30,13 @@ fn search_for_originals(teacher: web.Client, list: Str) {
 }
 
 fn main() {
-  var server = start()
-  head = client("/login", "head")
-  period = head.post_json<Row>("/periods", `{"name":"Single","minutes":50}`).id
-  department = head.post_json<Row>("/departments", `{"name":"Science"}`).id
-  (ann, bo) = (hire(head, "ann", department), hire(head, "bo", department))
+  server = start()
+  School { ann, bo, period, .. } = open_school(period_minutes: 50)
 
   // Ann's titles end in 0 to 4, and those of Bo's forks in 5 to 9.
   for n in 0..max_plans {
-    id = call(ann, "POST", "/plans", plan_ending_in(n % 5, period), 201).parse_json<Row>().id
-    _ = call(ann, "PUT", "/plans/{id}/share", "", 204)
-    _ = call(bo, "PUT", "/borrowed/{id}", "", 204)
+    id = write_plan(ann, plan_ending_in(n % 5, period))
+    lend(ann, bo, id)
     _ = call(bo, "PATCH", "/borrowed/{id}", plan_ending_in(5 + n % 5, period), 201)
   }
 
@@ -57,5 +45,5 @@ fn main() {
   search_for_originals(bo, "borrowed")
   expect_pages(bo, "borrowed", "5", [200, 200])
   expect_pages(bo, "shared", "5", [0])
-  if exec.stop(server, :term, 10s) is not :exited(0) { panic("the server didn't stop cleanly") }
+  stop_cleanly(server)
 }

@@ -1,31 +1,19 @@
 // Checks that data from before histories and bases were kept still opens.
 //
-// The last build without them wrote old_data/. In it, Bo has forked Ann's "Cells" as "Mine", and
-// she has then given Lab the notes "Goggles". Everyone has the password in harness.stet.
-import exec
-import io
-import json { Json }
-import web
-import ./harness { Draft, Row, call, client, start }
+// The build of commit f2c61e4 wrote old_data/, and 4bc1a96 began to keep histories. In that data,
+// Bo has forked Ann's "Cells" as "Mine", and she has then given Lab the notes "Goggles". Everyone
+// has the password in harness.stet.
+import ./harness {
+  Clash, Draft, Loan, Revision, Row, call, client, history, items, kill_and_restart, start_on,
+  stop_cleanly,
+}
 
 const old_data = embed "old_data/"
 
-data Revision is Json { revision: Int, title: Text, saved_at: Text? }
-data History is Json { items: List<Revision> }
-data Loan is Json { id: Text, plan: Row, newer: Int? }
-data Loans is Json { items: List<Loan> }
-data Clash is Json { parts: List<Text> }
-
-fn history(teacher: web.Client, id: Str) -> List<Revision> {
-  teacher.get_json<History>("/plans/{id}/revisions").items
-}
-
 fn main() {
-  io.make_folders("data")
-  for (name, bytes) in old_data { io.save("data/{name}", bytes) }
-  var server = start()
+  var server = start_on(old_data)
   (ann, bo) = (client("/login", "ann"), client("/login", "bo"))
-  [loan] = bo.get_json<Loans>("/borrowed").items else panic("Bo's loan is missing")
+  [loan] = items<Loan<Row>>(bo, "/borrowed") else panic("Bo's loan is missing")
   (id, fork) = (loan.id, loan.plan.id)
   if history(ann, id) != [Revision { revision: 2, title: "Cells", saved_at: none }] {
     panic("Ann's history doesn't start at her current revision")
@@ -39,8 +27,7 @@ fn main() {
   if clash.parts != ["title", "activities[1].notes"] { panic("the clashes are {clash.parts}") }
   _ = call(bo, "POST", "/borrowed/{id}/update", `{"prefer":"theirs"}`, 200)
 
-  _ = exec.stop(server, :kill, 0s)
-  server = start()
+  server = kill_and_restart(server)
   updated = bo.get_json<Draft>("/plans/{fork}")
   if updated.title != "Cells" or updated.activities[1].notes != "Goggles" {
     panic("the update didn't take Ann's side")
@@ -53,5 +40,5 @@ fn main() {
   // The fork has a base now, so its next update doesn't clash.
   _ = call(ann, "PATCH", "/plans/{id}", `{"title":"Cell walls"}`, 200)
   _ = call(bo, "POST", "/borrowed/{id}/update", `{}`, 200)
-  if exec.stop(server, :term, 10s) is not :exited(0) { panic("the server didn't stop cleanly") }
+  stop_cleanly(server)
 }
