@@ -11,6 +11,10 @@ pub spec fn key_at(activities: [Activity], at: Int) -> Key {
   (activities[at].title, activities[..at].count(it => it.title == activities[at].title))
 }
 
+spec fn are_keys_of(keys: [Key], activities: [Activity]) -> Bool {
+  keys.size == activities.size and every at, key in keys { key == key_at(activities, at) }
+}
+
 pub spec fn has_notes(activities: [Activity], key: Key, notes: Str) -> Bool {
   any at in 0..activities.size {
     key_at(activities, at) == key and activities[at].notes == notes
@@ -24,9 +28,11 @@ spec fn has_key(activities: [Activity], key: Key) -> Bool {
 // One version of a lesson, with its activities ready to be looked up.
 pub type Version {
   pub readonly lesson: read Lesson,
+  pub readonly keys: List<Key>,
   pub readonly notes: Map<Key, Text>,
   pub readonly title_counts: Map<Text, Int>,
 }
+  claim are_keys_of(@keys, @lesson.timeline.activities)
   claim every at, activity in @lesson.timeline.activities {
     @notes.get(key_at(@lesson.timeline.activities, at)) == activity.notes
   }
@@ -38,7 +44,9 @@ pub type Version {
 
 pub fn Version.new(lesson: Lesson) -> Version {
   activities = lesson.timeline.activities
-  Version { lesson, notes: notes_by_key(activities), title_counts: count_titles(activities) }
+  keys = keys_of(activities)
+  notes = notes_by_key(activities, keys)
+  Version { lesson, keys, notes, title_counts: count_titles(activities) }
 }
 
 proof fn keys_differ(activities: [Activity], first: Int, second: Int) {
@@ -48,7 +56,7 @@ proof fn keys_differ(activities: [Activity], first: Int, second: Int) {
   prove activities[..second] == activities[..first] + activities[first..second]
 }
 
-pub fn keys_of(activities: [Activity]) -> List<Key> {
+fn keys_of(activities: [Activity]) -> List<Key> {
   claim result.size == activities.size
   claim every at, key in result { key == key_at(activities, at) }
 
@@ -66,13 +74,14 @@ pub fn keys_of(activities: [Activity]) -> List<Key> {
   keys
 }
 
-fn notes_by_key(activities: [Activity]) -> Map<Key, Text> {
+fn notes_by_key(activities: [Activity], keys: [Key]) -> Map<Key, Text> {
+  proved require are_keys_of(keys, activities)
   claim every at, activity in activities { result.get(key_at(activities, at)) == activity.notes }
   claim every key, text in result { has_notes(activities, key, text) }
   claim every key: Key { result.has(key) == has_key(activities, key) }
 
   var notes = Map<Key, Text>()
-  for at, key in keys_of(activities) {
+  for at, key in keys {
     prove every done in 0..at { key_at(activities, done) != key } by {
       keys_differ(activities, done, at)
     }

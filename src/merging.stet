@@ -3,7 +3,7 @@
 import json { Json }
 import ./lessons { Draft }
 import ./locker/state { Lesson }
-import ./matching { has_notes, Key, key_at, keys_of, Version }
+import ./matching { has_notes, Key, key_at, Version }
 import ./timeline { Activity }
 
 // `mine` is the borrower's fork, and `theirs` is the owner's original.
@@ -110,7 +110,7 @@ fn Versions.clashing_notes(self) -> List<Text> {
   }
 
   var parts = List<Text>()
-  for at, key in keys_of(@mine.lesson.timeline.activities) {
+  for at, key in @mine.keys {
     if @notes_winner(key, :mine) is none { parts.push("activities[{at}].notes") }
   }
 
@@ -130,7 +130,7 @@ fn Versions.merged_activities(self, own: Side, prefer: Side?) -> List<Activity> 
 
   activities = @of(own).lesson.timeline.activities
   var merged = List<Activity>()
-  for at, key in keys_of(activities) {
+  for at, key in @of(own).keys {
     notes = @of(settle(@notes_winner(key, own), prefer)).notes[key]
     merged.push(Activity { ..activities[at], notes })
   }
